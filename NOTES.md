@@ -1,0 +1,24 @@
+# Notes
+
+## Open questions about the spec
+The brief leaves these open. Each has the answer that the program follows today.
+
+1. **May a player be cut off for good?** No. With free blocking, three games in four between
+   searching players were drawn in a trial, and two folds in half would bury the whole sheet. So a
+   street on a square that the rival can't do without is shared by both players, and a fold that
+   would leave either player without a way is refused, even one that would win. There are no draws.
+2. **Can a flap be drawn on, now that it's face down?** Yes. The paper is thin, and ink shows on both
+   sides. A street that's drawn on a flap joins its owner's street directly beneath it.
+3. **Is a covered square open again if a later fold turns it to the top?** No. The brief says "no
+   longer", so it stays buried.
+
+## Rules that must always hold
+1. Every square of the map is in the folded sheet exactly once.
+2. A fold lays its flap down as a mirror image, with its layers in the opposite order, and moves
+   nothing else.
+3. Nobody wins without a continuous route through their three landmarks, and the route is printed.
+   Whoever has such a route is never overlooked.
+4. No fold, and no other move, breaks a connection that's already made.
+5. Nobody draws on a square that's taken, or that has ever been covered.
+6. Nobody folds more often than they're allowed, the computer included.
+7. Both players always have a way left to link their landmarks, so every game ends with a winner.
