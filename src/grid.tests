@@ -1,0 +1,21 @@
+test parse_square {
+  "a1"  => 0
+  "h1"  => 7
+  "c2"  => 10
+  "h8"  => 63
+  "i1"  => none
+  "a0"  => none
+  "a9"  => none
+  "a10" => none
+  "é"   => none
+  ""    => none
+}
+
+test "every square's name reads back" {
+  for square in all_squares { expect parse_square(square_name(square)) == square }
+}
+
+test "squares share an edge along a row or a column, and not around the map's edge" {
+  expect all_squares.filter(square => share_an_edge(9, square)) == [1, 8, 10, 17]
+  expect all_squares.filter(square => share_an_edge(7, square)) == [6, 15]
+}

@@ -1,0 +1,6 @@
+// Streets Across the Fold: a connection game on a paper town map.
+import ./sheet { Sheet }
+
+fn main() {
+  Console.print("The map has {Sheet.flat().places.size} squares.")
+}
