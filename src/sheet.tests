@@ -1,6 +1,5 @@
-import ./grid { all_squares, parse_square, square_name }
-
-fn square(name: Str) -> Square { parse_square(name) else panic("not a square") }
+import ./examples { square }
+import ./grid { all_squares, square_name }
 
 fn after_folds(folds: [(Edge, FlapWidth)]) -> Sheet {
   var sheet = Sheet.flat()

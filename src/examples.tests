@@ -1,0 +1,23 @@
+// Helpers that let tests write boards with the names of squares.
+import ./board { Board }
+import ./grid { Square, parse_square }
+import ./sheet { Edge, FlapWidth, Fold }
+import ./town { Player, Town }
+
+pub fn square(name: Str) -> Square { parse_square(name) else panic("not a square") }
+
+// X has a1, h1 and d4, so O has h8, a8 and e5.
+pub fn corner_town() -> Town {
+  Town { x_landmarks: [square("a1"), square("h1"), square("d4")] }
+}
+
+pub fn with_streets(take board: Board, player: Player, names: Str) -> Board {
+  for name in names.words() { board = board.with_street(square(name), :street(player)) }
+  board
+}
+
+pub fn corner_board(x: Str = "", o: Str = "") -> Board {
+  with_streets(with_streets(Board.new(corner_town()), :x, x), :o, o)
+}
+
+pub fn fold(edge: Edge, width: FlapWidth) -> Fold { Fold { edge, width } }
