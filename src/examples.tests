@@ -1,5 +1,7 @@
 // Helpers that let tests write boards with the names of squares.
 import ./board { Board }
+import ./command { parse_move }
+import ./game { Game, Move }
 import ./grid { Square, parse_square }
 import ./sheet { Edge, FlapWidth, Fold }
 import ./town { Player, Town }
@@ -9,6 +11,11 @@ pub fn square(name: Str) -> Square { parse_square(name) else panic("not a square
 // X has a1, h1 and d4, so O has h8, a8 and e5.
 pub fn corner_town() -> Town {
   Town { x_landmarks: [square("a1"), square("h1"), square("d4")] }
+}
+
+// X has c3, f3 and d4, so O has f6, c6 and e5. A narrow fold strands none of them.
+pub fn inland_town() -> Town {
+  Town { x_landmarks: [square("c3"), square("f3"), square("d4")] }
 }
 
 pub fn with_streets(take board: Board, player: Player, names: Str) -> Board {
@@ -21,3 +28,12 @@ pub fn corner_board(x: Str = "", o: Str = "") -> Board {
 }
 
 pub fn fold(edge: Edge, width: FlapWidth) -> Fold { Fold { edge, width } }
+
+pub fn move(text: Str) -> Move { parse_move(text.words().list()) else panic("not a move") }
+
+// The game after some moves, such as "b1, fold top 2". X goes first.
+pub fn played(moves: Str, town: Town = corner_town()) -> Game {
+  var game = Game.new(town)
+  for text in moves.split(',') { game = game.after(move(text)) }
+  game
+}

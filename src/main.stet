@@ -1,9 +1,7 @@
 // Streets Across the Fold: a connection game on a paper town map.
-import ./board { Board }
-import ./grid { all_squares }
+import ./game { Game }
 import ./town { Town }
 
 fn main() {
-  board = Board.new(Town.numbered(1))
-  Console.print("The map has {all_squares.count(square => board.is_open(square))} open squares.")
+  Console.print("X needs {Game.new(Town.numbered(1)).streets_needed(:x)} streets.")
 }

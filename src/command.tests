@@ -1,0 +1,10 @@
+test "every move reads back from its text" (move: Move) {
+  expect parse_move(move_text(move).words().list()) == move
+}
+
+test "a square's name is enough to draw on it" { expect parse_move(["c2"]) == :draw(10) }
+
+test "anything else isn't a move" {
+  line = each("", "draw", "draw z9", "a1 a2", "fold left", "fold up 1", "fold top 0", "fold top 5")
+  expect parse_move(line.words().list()) is none
+}

@@ -1,0 +1,133 @@
+// The rules: whose turn it is, which moves are allowed, and who has won.
+import ./board { Board, keeps_connections }
+import ./distance { Contacts, streets_needed }
+import ./grid { Square, side, square_count }
+import ./route { find_route, is_route }
+import ./sheet { Edge, Fold }
+import ./town { Player, Town }
+
+pub const folds_each = 3
+
+pub type Move = draw(Square) | fold(Fold)
+pub type Refusal = taken(Square) | buried(Square) | no_folds_left | too_wide | cuts_off(Player)
+pub data Victory { winner: Player, route: List<Square> }
+
+type FoldCount = Int where 0 <= it <= folds_each
+
+pub type Game {
+  pub readonly board: Board,
+  pub readonly turn: Player,
+  folds: [FoldCount; 2],
+  needs: [Size; 2],  // These aren't optional, since no move may leave a player without a way.
+  contacts: Frozen<Contacts>,
+}
+
+pub fn Game.new(town: Town) -> Game {
+  claim result.turn == :x and every player: Player { result.folds_left(player) == 3 }
+
+  board = Board.new(town)
+  contacts = Contacts.of(board.sheet)
+  needs = needs_of(board, contacts) catch _ { panic("a town's landmarks aren't walled in") }
+  Game { board, turn: :x, folds: [folds_each; 2], needs, contacts: Frozen.of(contacts) }
+}
+
+pub fn Game.folds_left(self, player: Player) -> Size { @folds[Int(player)] }
+pub fn Game.streets_needed(self, player: Player) -> Size { @needs[Int(player)] }
+
+// Every move that might be allowed. `after` decides which are.
+pub const all_moves: List<Move> = list_moves()
+
+fn list_moves() -> List<Move> {
+  var moves: List<Move> = List.filled_by(square_count, square => :draw(square))
+  for edge in Edge.all {
+    for width in 1..=side / 2 { moves.push(:fold(Fold { edge, width })) }
+  }
+
+  moves
+}
+
+// The game after the player whose turn it is makes a move.
+pub fn Game.after(self, move: Move) -> Game fails Refusal {
+  claim if succeeds {
+    keeps_connections(@board, result.board) and result.turn != @turn
+  }
+
+  // Any square that's blank and has never been covered can be drawn on, and no other.
+  claim if move is :draw(square) {
+    succeeds == (@board.ink[square] is :blank and not @board.sheet.buried[square])
+  }
+
+  // A street changes its own square, and nothing else on the board.
+  claim if succeeds and move is :draw(drawn) {
+    result.board.ink[drawn].serves(@turn)
+      and result.board.sheet == @board.sheet
+      and every other: Square {
+        other == drawn or result.board.ink[other] == @board.ink[other]
+      }
+  }
+
+  // A fold moves the paper, and leaves the ink alone.
+  claim if succeeds and move is :fold(fold) {
+    @board.sheet.outline.allows(fold)
+      and result.board.sheet == @board.sheet.folded(fold)
+      and result.board.ink == @board.ink
+  }
+
+  // A fold costs its maker one of their own. Nothing else changes the counts, which can't go
+  // below 0.
+  claim if succeeds {
+    every player: Player {
+      spent = if move is :fold(_) and player == @turn { 1 } else { 0 }
+      result.folds_left(player) == @folds_left(player) - spent
+    }
+  }
+
+  match move {
+    :draw(square) => @after_drawing(square)
+    :fold(fold) => @after_folding(fold)
+  }
+}
+
+fn Game.after_drawing(self, square: Square) -> Game fails Refusal {
+  if @board.ink[square] is not :blank { fail Refusal.taken(square) }
+  if @board.sheet.buried[square] { fail Refusal.buried(square) }
+
+  var board = @board.with_street(square, :street(@turn))
+  needs = needs_of(board, @contacts) catch _ {
+    // The rival can't do without this square, so they have the right of way over it.
+    board = @board.with_street(square, :shared_street)
+    needs_of(board, @contacts) catch _ { panic("a shared street is in nobody's way") }
+  }
+
+  Game { ..self, board, needs, turn: @turn.rival() }
+}
+
+fn Game.after_folding(self, fold: Fold) -> Game fails Refusal {
+  if @folds_left(@turn) == 0 { fail Refusal.no_folds_left }
+  if not @board.sheet.outline.allows(fold) { fail Refusal.too_wide }
+
+  board = @board.folded(fold)
+  contacts = Contacts.of(board.sheet)
+  needs = needs_of(board, contacts)
+  var folds = @folds
+  folds[Int(@turn)] -= 1
+  Game { board, turn: @turn.rival(), folds, needs, contacts: Frozen.of(contacts) }
+}
+
+fn needs_of(board: Board, contacts: Contacts) -> [Size; 2] fails Refusal {
+  x = streets_needed(board, contacts, :x) else fail Refusal.cuts_off(:x)
+  o = streets_needed(board, contacts, :o) else fail Refusal.cuts_off(:o)
+  [x, o]
+}
+
+// If one move links both players' landmarks, whoever made it wins.
+pub fn Game.victory(self) -> Victory? {
+  claim if result is some(victory) { is_route(@board, victory.winner, victory.route) }
+  claim if result is none {
+    every player: Player, squares: List<Square> { not is_route(@board, player, squares) }
+  }
+
+  mover = @turn.rival()
+  if find_route(@board, mover) is some(route) { return Victory { winner: mover, route } }
+  Victory { winner: @turn, route: try find_route(@board, @turn) }
+}
