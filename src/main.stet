@@ -1,7 +1,9 @@
 // Streets Across the Fold: a connection game on a paper town map.
 import ./game { Game }
 import ./town { Town }
+import ./view
 
 fn main() {
-  Console.print("X needs {Game.new(Town.numbered(1)).streets_needed(:x)} streets.")
+  Console.print(view.maps(Game.new(Town.numbered(1)).board))
+  Console.print(view.key)
 }
