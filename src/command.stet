@@ -20,3 +20,16 @@ pub fn move_text(move: Move) -> Text {
     :fold(fold) => "fold {fold.edge.name} {fold.width}"
   }
 }
+
+pub type Command = play(Move) | show | help | quit
+
+// Capitals and extra spaces make no difference.
+pub fn parse_command(line: Str) -> Command? {
+  lower = line.lower_ascii()
+  match lower.words().list() {
+    ["show"] => :show
+    ["help"] | ["?"] => :help
+    ["quit"] => :quit
+    words => :play(try parse_move(words))
+  }
+}

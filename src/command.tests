@@ -8,3 +8,11 @@ test "anything else isn't a move" {
   line = each("", "draw", "draw z9", "a1 a2", "fold left", "fold up 1", "fold top 0", "fold top 5")
   expect parse_move(line.words().list()) is none
 }
+
+test parse_command {
+  "  C2\t"   => :play(:draw(10))
+  "Show"     => :show
+  "?"        => :help
+  "quit"     => :quit
+  "quit now" => none
+}

@@ -1,9 +1,26 @@
-// Streets Across the Fold: a connection game on a paper town map.
-import ./game { Game }
+import cli
+import io
+import ./messages
+import ./session { Session }
 import ./town { Town }
-import ./view
 
-fn main() {
-  Console.print(view.maps(Game.new(Town.numbered(1)).board))
-  Console.print(view.key)
+// Streets Across the Fold: link your three landmarks on a map that folds.
+data Options {
+  town: u64?,  // which town to play in, if not a random one
+}
+
+Options is cli.Cli { town as "--town NUMBER" }
+
+// A random town's number is short enough to type in again.
+const random_towns = 10_000
+
+fn main() -> u8 {
+  options = cli.read<Options>("streets") catch e { return cli.report(e) }
+  town_number = options.town else u64(Random.below(random_towns))
+  Console.print(messages.welcome(town_number))
+
+  var session = Session.new(Town.numbered(town_number))
+  session.run() catch e { return io.report(2, "streets: {e}") }
+
+  0
 }

@@ -1,0 +1,58 @@
+// These tests run the real main on a simulated machine.
+// In town 1, X has h2, a4 and f7, and O has c2, h5 and a7.
+import server/scenarios { run_command }
+
+// Plays in town 1, with a comma between the lines that are typed. Returns all that's printed.
+fn transcript(typed: Str, options: Str = "") -> Text {
+  result = run_command("--town 1 {options}", input: typed.replace(", ", "\n") + "\n")
+  expect result.exit_code == 0 and result.stderr == ""
+  result.stdout
+}
+
+fn with_program(scene: fn()) { scenarios.run(main, autostart: false, scene) }
+
+test "a game ends with the winner's route, and reads no further" with scenarios {
+  with_program(() => {
+    printed = transcript("h3, b7, h4, c7, g4, c6, f4, c5, f5, c4, f6, d6, fold left 4, help")
+    expect printed.contains("X folds 4 columns over from the left.\n")
+    expect printed.ends_with("\nX wins: [h2]-h3-h4~[a4]~h4-g4-f4-f5-f6-[f7]\n")
+  })
+}
+
+test "a move that's refused says why, and costs no turn" with scenarios {
+  with_program(() => {
+    printed = transcript("a4, nonsense, fold left 4, e1, fold left 3, fold top 4")
+    for (answer, player) in [
+      ("a4 is already taken.", "X"),
+      (messages.not_understood, "X"),
+      ("e1 is buried, and can't be drawn on.", "O"),
+      ("A flap can't be more than half of the folded sheet.", "O"),
+      ("That fold would leave X no way to link their landmarks.", "O"),
+    ] {
+      expect printed.contains("{player} to move:\n{answer}\n{player} to move:\n")
+    }
+  })
+}
+
+test "a shared street is pointed out" with scenarios {
+  with_program(() => {
+    expect transcript("a6, h1, a8, g1, b7")
+      .contains("X draws b7. O can't do without it, so it's shared.")
+  })
+}
+
+test "show, help and quit" with scenarios {
+  with_program(() => {
+    expect transcript("show").count("FOLDED") == 2
+    expect transcript("help").contains("Nobody can be cut off.")
+    expect transcript("quit, c4").ends_with("X to move:\nThe game is unfinished.\n")
+  })
+}
+
+test "the game stops at the end of the input, in a random town if none is given" with scenarios {
+  with_program(() => expect run_command("").stdout.ends_with("The game is unfinished.\n"))
+}
+
+test "a wrong option is refused" with scenarios {
+  with_program(() => expect run_command("--town -1").exit_code == 2)
+}

@@ -1,0 +1,78 @@
+// What the program says to the players.
+import ./game { Game, Move, Refusal, folds_each }
+import ./grid { square_name }
+import ./town { Player }
+import ./view
+
+pub fn welcome(town_number: u64) -> Text {
+  """
+    STREETS ACROSS THE FOLD, town {town_number}
+    Link your three landmarks first. Type a square such as c4 to draw a street, a
+    fold such as "fold left 2", or "help" for the rules.
+
+    {view.key}
+    """
+}
+
+pub fn help() -> Text {
+  """
+    Link your three landmarks before your rival does. On your turn, draw one street
+    or spend one of your {folds_each} folds.
+    - Your streets connect when they share an edge on the flat map, even under a
+      flap, and when one lies directly on the other.
+    - A fold turns over up to half of the sheet. What it covers is buried for good.
+      The paper is thin, so you can still draw on the flap, by its squares' names.
+    - Nobody can be cut off. A street that would do that is shared by both players,
+      and a fold that would do it is refused.
+
+    c4            draw a street on c4
+    fold left 2   fold 2 columns over from the left (or right, top, bottom)
+    show          print the map again
+    quit          stop
+
+    {view.key}
+    """
+}
+
+pub const not_understood = `Type a square such as c4, a fold such as "fold left 2", or "help".`
+
+pub fn standing(game: Game) -> Text {
+  Player.all
+    .map(player => {
+      streets = game.streets_needed(player).with_noun("street", "streets")
+      "{player.title} needs {streets} and has {game.folds_left(player).with_noun("fold", "folds")}."
+    })
+    .join(" ")
+}
+
+pub fn prompt(game: Game) -> Text { "{game.turn.title} to move:" }
+
+// Tells of the move that led to this game.
+pub fn report(game: Game, move: Move) -> Text {
+  mover = game.turn.rival().title
+  match move {
+    :draw(square) if game.board.ink[square] is :shared_street => {
+      "{mover} draws {square_name(square)}. {game.turn.title} can't do without it, so it's shared."
+    }
+    :draw(square) => "{mover} draws {square_name(square)}."
+    :fold(fold) => {
+      lines = if fold.edge is :left | :right {
+        fold.width.with_noun("column", "columns")
+      } else {
+        fold.width.with_noun("row", "rows")
+      }
+
+      "{mover} folds {lines} over from the {fold.edge.name}."
+    }
+  }
+}
+
+pub fn refusal(reason: Refusal) -> Text {
+  match reason {
+    :taken(square) => "{square_name(square)} is already taken."
+    :buried(square) => "{square_name(square)} is buried, and can't be drawn on."
+    :no_folds_left => "You have no folds left."
+    :too_wide => "A flap can't be more than half of the folded sheet."
+    :cuts_off(player) => "That fold would leave {player.title} no way to link their landmarks."
+  }
+}

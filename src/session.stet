@@ -1,0 +1,67 @@
+// One game at the terminal, from the first map to the winner's route.
+import io
+import ./board { Board }
+import ./command { parse_command }
+import ./game { Game, Move, Victory }
+import ./messages
+import ./route { is_route }
+import ./town { Town }
+import ./view
+
+pub type Session { game: Game }
+
+type Outcome = moved | stopped
+
+pub fn Session.new(town: Town) -> Session { Session { game: Game.new(town) } }
+
+pub fn Session.run(edit self) {
+  var input = io.stdin()
+  loop {
+    if @game.victory() is some(victory) { return announce(@game.board, victory) }
+
+    show(@game)
+    if @ask_for_move(edit input) is :stopped { return Console.print("The game is unfinished.") }
+  }
+}
+
+fn Session.ask_for_move(edit self, edit input: io.Reader) -> Outcome {
+  loop {
+    Console.print(messages.prompt(@game))
+    line = input.read_line() else return :stopped
+    command = parse_command(line.utf8_lossy()) else {
+      Console.print(messages.not_understood)
+      continue
+    }
+
+    match command {
+      :play(move) => {
+        @play(move) catch reason {
+          Console.print(messages.refusal(reason))
+          continue
+        }
+
+        return :moved
+      }
+      :show => show(@game)
+      :help => Console.print(messages.help())
+      :quit => return :stopped
+    }
+  }
+}
+
+fn Session.play(edit self, move: Move) {
+  @game = @game.after(move)
+  Console.print(messages.report(@game, move))
+}
+
+fn show(game: Game) {
+  Console.print("\n{view.maps(game.board)}\n{messages.standing(game)}")
+}
+
+// This is the only place that declares a win.
+fn announce(board: Board, victory: Victory) {
+  proved require is_route(board, victory.winner, victory.route)
+
+  Console.print("\n{view.maps(board)}")
+  Console.print("{victory.winner.title} wins: {view.route_text(board, victory.route)}")
+}
