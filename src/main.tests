@@ -3,7 +3,7 @@
 import server/scenarios { run_command }
 
 // Plays in town 1, with a comma between the lines that are typed. Returns all that's printed.
-fn transcript(typed: Str, options: Str = "") -> Text {
+fn transcript(typed: Str, options: Str = "-o human") -> Text {
   result = run_command("--town 1 {options}", input: typed.replace(", ", "\n") + "\n")
   expect result.exit_code == 0 and result.stderr == ""
   result.stdout
@@ -55,4 +55,17 @@ test "the game stops at the end of the input, in a random town if none is given"
 
 test "a wrong option is refused" with scenarios {
   with_program(() => expect run_command("--town -1").exit_code == 2)
+}
+
+test "the computer answers a move, and always in the same way" with scenarios {
+  with_program(() => {
+    printed = transcript("h3", "-o easy")
+    expect printed.contains("X draws h3.") and printed.contains("\nO draws ")
+    expect printed.count("to move:") == 2 and not printed.contains("O to move:")
+    expect transcript("h3", "-o easy") == printed
+  })
+}
+
+test "two computers play to the end" with scenarios {
+  with_program(() => expect transcript("", "-x easy -o easy").contains(" wins: ["))
 }

@@ -1,18 +1,35 @@
 // One game at the terminal, from the first map to the winner's route.
 import io
+import system { Stdout }
 import ./board { Board }
 import ./command { parse_command }
+import ./computer
 import ./game { Game, Move, Victory }
 import ./messages
 import ./route { is_route }
 import ./town { Town }
 import ./view
 
-pub type Session { game: Game }
+// Who plays a side: a person, or the computer looking this many turns ahead.
+pub table Seat | depth: computer.Depth? {
+  human        | none
+  easy         | 1
+  medium       | 3
+  hard         | 6
+}
+
+pub type Session { game: Game, x: Seat, o: Seat, seed: u64 }
 
 type Outcome = moved | stopped
 
-pub fn Session.new(town: Town) -> Session { Session { game: Game.new(town) } }
+// The town's number also seeds the computer, so the same moves always get the same replies.
+pub fn Session.new(town_number: u64, x: Seat, o: Seat) -> Session {
+  Session { game: Game.new(Town.numbered(town_number)), x, o, seed: town_number }
+}
+
+fn Session.seat_to_move(self) -> Seat {
+  if @game.turn is :x { @x } else { @o }
+}
 
 pub fn Session.run(edit self) {
   var input = io.stdin()
@@ -20,7 +37,14 @@ pub fn Session.run(edit self) {
     if @game.victory() is some(victory) { return announce(@game.board, victory) }
 
     show(@game)
-    if @ask_for_move(edit input) is :stopped { return Console.print("The game is unfinished.") }
+    if @seat_to_move().depth is some(depth) {
+      _ = Stdout.flush()  // The map should be seen while the computer thinks.
+      @play(computer.choose_move(@game, depth, @seed)) catch _ {
+        panic("the computer only chooses allowed moves")
+      }
+    } else if @ask_for_move(edit input) is :stopped {
+      return Console.print("The game is unfinished.")
+    }
   }
 }
 

@@ -1,0 +1,53 @@
+import ./examples { move, played }
+import ./town { Town }
+
+test "it draws a winning street" {
+  game = played("fold left 4, a7, b1, a6, c1, a5, d1, b7, d2, b6")
+  expect game.after(choose_move(game, each(1, 2), 0)).victory()?.winner == :x
+}
+
+test "it makes a winning fold" {
+  game = played("b1, f1, c1, g1, d1, a7, d2, a6, d3, a5")
+  expect choose_move(game, each(1, 2), 0) is :fold(_)
+  expect game.after(choose_move(game, 2, 0)).victory()?.winner == :x
+}
+
+fn can_win_at_once(game: Game) -> Bool {
+  all_moves.any(move => {
+    next = game.after(move) catch _ { return false }
+    next.victory()?.winner == game.turn
+  })
+}
+
+test "it stops a win that's one street away" {
+  game = played("b1, a7, c1, a6, d1, a5, e1, b7, f1, b6, g1, b5, d2")
+  expect can_win_at_once(game.after(move("h7")))
+  expect not can_win_at_once(game.after(choose_move(game, 2, each(0, 1))))
+}
+
+// The same search as `score_after`, with nothing pruned.
+fn plain_score(game: Game, choice: Choice, turns: Int) -> Int {
+  if choice.ends_game {
+    return if choice.score > 0 { win + turns } else { -win - turns }
+  }
+
+  if turns == 0 { return choice.score }
+
+  next = game.after(choice.move) catch _ { panic("a choice is an allowed move") }
+  replies = ranked_choices(next, all_moves)
+  scores = replies.first_items(beam_width).map(reply => plain_score(next, reply, turns - 1))
+  -(scores.max() else panic("there's always a move"))
+}
+
+test "pruning never costs the best move" {
+  game = played(each("fold left 4, a7, b1, a6", "b1, g8, c1, f8, d1, e8, d2, e7, d3"))
+  choices = ranked_choices(game, all_moves)
+  scores = choices.map(choice => plain_score(game, choice, 2))
+  chosen = choose_move(game, 3, 0)
+  expect choices.find_where(choice => choice.move == chosen).map(at => scores[at]) == scores.max()
+}
+
+test "its moves are allowed, and finish a game in any town" (number: u64) {
+  var game = Game.new(Town.numbered(number))
+  while game.victory() is none { game = game.after(choose_move(game, 1, number)) }
+}
