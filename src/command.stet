@@ -21,15 +21,18 @@ pub fn move_text(move: Move) -> Text {
   }
 }
 
-pub type Command = play(Move) | show | help | quit
+pub type Command = play(Move) | preview(Move) | layers | show | help | quit
 
 // Capitals and extra spaces make no difference.
 pub fn parse_command(line: Str) -> Command? {
   lower = line.lower_ascii()
-  match lower.words().list() {
+  words = lower.words().list()
+  match words {
+    ["try", ..] => :preview(try parse_move(words[1..]))
+    ["layers"] => :layers
     ["show"] => :show
     ["help"] | ["?"] => :help
     ["quit"] => :quit
-    words => :play(try parse_move(words))
+    else => :play(try parse_move(words))
   }
 }

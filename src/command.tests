@@ -11,6 +11,9 @@ test "anything else isn't a move" {
 
 test parse_command {
   "  C2\t"   => :play(:draw(10))
+  "try c2"   => :preview(:draw(10))
+  "try"      => none
+  "layers"   => :layers
   "Show"     => :show
   "?"        => :help
   "quit"     => :quit

@@ -69,3 +69,25 @@ test "the computer answers a move, and always in the same way" with scenarios {
 test "two computers play to the end" with scenarios {
   with_program(() => expect transcript("", "-x easy -o easy").contains(" wins: ["))
 }
+
+test "the folds that are allowed are listed" with scenarios {
+  with_program(() => {
+    expect transcript("")
+      .contains("\nX can fold left 4, right 4, top 1, top 4, bottom 1, bottom 4.\n")
+  })
+}
+
+test "a preview shows a move without making it" with scenarios {
+  with_program(() => {
+    printed = transcript("try fold left 4, try a4, e1")
+    expect printed.contains("4  ·/░ ·/░ ·/░ X/░")
+    expect printed.contains(
+      "has 3 folds.\nThat was only a preview.\nX to move:\na4 is already taken.\n"
+    )
+    expect printed.contains("X draws e1.")
+  })
+}
+
+test "the layers can be printed" with scenarios {
+  with_program(() => expect transcript("fold left 4, layers").contains("\n4  d4· c4· b4· a4X\n"))
+}

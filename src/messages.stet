@@ -1,5 +1,6 @@
 // What the program says to the players.
-import ./game { Game, Move, Refusal, folds_each }
+import ./command { move_text }
+import ./game { Game, Move, Refusal, all_moves, folds_each }
 import ./grid { square_name }
 import ./town { Player }
 import ./view
@@ -27,6 +28,8 @@ pub fn help() -> Text {
 
     c4            draw a street on c4
     fold left 2   fold 2 columns over from the left (or right, top, bottom)
+    try MOVE      see what a street or a fold would do, without making it
+    layers        print every layer of the folded sheet
     show          print the map again
     quit          stop
 
@@ -46,6 +49,17 @@ pub fn standing(game: Game) -> Text {
 }
 
 pub fn prompt(game: Game) -> Text { "{game.turn.title} to move:" }
+
+// It's hard to see which folds would cut a player off, so this lists the ones that wouldn't.
+pub fn allowed_folds(game: Game) -> Text {
+  folds = all_moves.filter(move => {
+    _ = game.after(move) catch _ { return false }
+    move is :fold(_)
+  })
+
+  if folds.is_empty() { return "{game.turn.title} can't fold now." }
+  "{game.turn.title} can fold {folds.map(fold => "{move_text(fold).trim_prefix("fold ")}").join(", ")}."
+}
 
 // Tells of the move that led to this game.
 pub fn report(game: Game, move: Move) -> Text {

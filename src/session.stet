@@ -49,6 +49,7 @@ pub fn Session.run(edit self) {
 }
 
 fn Session.ask_for_move(edit self, edit input: io.Reader) -> Outcome {
+  Console.print(messages.allowed_folds(@game))
   loop {
     Console.print(messages.prompt(@game))
     line = input.read_line() else return :stopped
@@ -66,6 +67,8 @@ fn Session.ask_for_move(edit self, edit input: io.Reader) -> Outcome {
 
         return :moved
       }
+      :preview(move) => preview(@game, move)
+      :layers => Console.print(view.layers(@game.board))
       :show => show(@game)
       :help => Console.print(messages.help())
       :quit => return :stopped
@@ -80,6 +83,12 @@ fn Session.play(edit self, move: Move) {
 
 fn show(game: Game) {
   Console.print("\n{view.maps(game.board)}\n{messages.standing(game)}")
+}
+
+fn preview(game: Game, move: Move) {
+  next = game.after(move) catch reason { return Console.print(messages.refusal(reason)) }
+  show(next)
+  Console.print("That was only a preview.")
 }
 
 // This is the only place that declares a win.

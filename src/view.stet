@@ -119,6 +119,29 @@ fn folded_map(board: Board) -> List<Text> {
   lines
 }
 
+// Every layer of the folded sheet, from the table upward, with each square's name and symbol.
+pub fn layers(board: Board) -> Text {
+  (outline, piles) = (board.sheet.outline, board.sheet.piles)
+  var lines = List<Text>(), layer = 0
+  while piles.any(pile => pile.size > layer) {
+    lines.push("Layer {layer + 1}{if layer == 0 { ", on the table" } else { "" }}")
+    lines.push(heading(outline.left, outline.right))
+    for row in outline.top..=outline.bottom {
+      var line = ""
+      for column in outline.left..=outline.right {
+        square = piles[square_at(column, row)].get(layer)
+        line.add(square.map(s => "{square_name(s)}{symbol(board, s)} ") else "    ")
+      }
+
+      if not line.is_blank() { lines.push("{row + 1}  {line}") }
+    }
+
+    layer += 1
+  }
+
+  lines.map(line => line.trim_end()).join("\n")
+}
+
 // A player's streets that connect only because they're face to face, as in "a1~h1".
 fn joins(board: Board, player: Player) -> List<Text> {
   all_squares.flat_map(a => {
