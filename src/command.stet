@@ -21,7 +21,7 @@ pub fn move_text(move: Move) -> Text {
   }
 }
 
-pub type Command = play(Move) | preview(Move) | layers | show | help | quit
+pub type Command = play(Move) | preview(Move) | hint | undo | layers | show | help | quit
 
 // Capitals and extra spaces make no difference.
 pub fn parse_command(line: Str) -> Command? {
@@ -29,6 +29,8 @@ pub fn parse_command(line: Str) -> Command? {
   words = lower.words().list()
   match words {
     ["try", ..] => :preview(try parse_move(words[1..]))
+    ["hint"] => :hint
+    ["undo"] => :undo
     ["layers"] => :layers
     ["show"] => :show
     ["help"] | ["?"] => :help

@@ -91,3 +91,21 @@ test "a preview shows a move without making it" with scenarios {
 test "the layers can be printed" with scenarios {
   with_program(() => expect transcript("fold left 4, layers").contains("\n4  d4· c4· b4· a4X\n"))
 }
+
+test "a hint names a winning move, and doesn't make it" with scenarios {
+  with_program(() => {
+    printed = transcript("h3, b7, h4, c7, g4, c6, f4, c5, f5, c4, f6, d6, hint")
+    expect printed.ends_with("Hint: fold left 4\nX to move:\nThe game is unfinished.\n")
+  })
+}
+
+fn last_screen(printed: Str) -> Str { printed.split_text("FLAT").last() else panic("no map") }
+
+test "undo takes back a move and the computer's reply, and returns a fold" with scenarios {
+  with_program(() => {
+    expect last_screen(transcript("h3, fold left 4, undo", "-o easy"))
+      == last_screen(transcript("h3", "-o easy"))
+    expect last_screen(transcript("h3, b7, undo")) == last_screen(transcript("h3"))
+    expect transcript("a4, undo").contains("There's no move to take back.")
+  })
+}

@@ -29,6 +29,8 @@ pub fn help() -> Text {
     c4            draw a street on c4
     fold left 2   fold 2 columns over from the left (or right, top, bottom)
     try MOVE      see what a street or a fold would do, without making it
+    hint          ask the computer for a move
+    undo          take back your last move, and the computer's reply
     layers        print every layer of the folded sheet
     show          print the map again
     quit          stop

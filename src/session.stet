@@ -2,7 +2,7 @@
 import io
 import system { Stdout }
 import ./board { Board }
-import ./command { parse_command }
+import ./command { move_text, parse_command }
 import ./computer
 import ./game { Game, Move, Victory }
 import ./messages
@@ -18,9 +18,17 @@ pub table Seat | depth: computer.Depth? {
   hard         | 6
 }
 
-pub type Session { game: Game, x: Seat, o: Seat, seed: u64 }
+const hint_depth = 4
 
-type Outcome = moved | stopped
+pub type Session {
+  game: Game,
+  x: Seat,
+  o: Seat,
+  seed: u64,
+  undo_points: List<Game> = [],  // The game before each move that a person made.
+}
+
+type Outcome = changed | stopped
 
 // The town's number also seeds the computer, so the same moves always get the same replies.
 pub fn Session.new(town_number: u64, x: Seat, o: Seat) -> Session {
@@ -60,13 +68,24 @@ fn Session.ask_for_move(edit self, edit input: io.Reader) -> Outcome {
 
     match command {
       :play(move) => {
+        before = @game
         @play(move) catch reason {
           Console.print(messages.refusal(reason))
           continue
         }
 
-        return :moved
+        @undo_points.push(before)
+        return :changed
       }
+      :undo => {
+        @game = @undo_points.pop() else {
+          Console.print("There's no move to take back.")
+          continue
+        }
+
+        return :changed
+      }
+      :hint => Console.print("Hint: {move_text(computer.choose_move(@game, hint_depth, @seed))}")
       :preview(move) => preview(@game, move)
       :layers => Console.print(view.layers(@game.board))
       :show => show(@game)
