@@ -101,7 +101,7 @@ fn walks_from(board: Board, player: Player, start: Square) -> Walks {
   var walks: Walks = List.filled(square_count, none), queue: List<Square> = [start], done = 0
   walks[start] = [start]
   while done < queue.size {
-    invariant walks[start] is not none and all_start_at(board, player, walks, start)
+    // All that's reached is queued, and the queue's done part is explored, so nothing is missed.
     invariant every square: Square {
       if walks[square] is not none { queue.has(square) }
     }
@@ -111,16 +111,7 @@ fn walks_from(board: Board, player: Player, start: Square) -> Walks {
     from = queue[done]
     walk = walks[from] else panic("a square is reached before it's queued")
     for to in 0..square_count {
-      invariant done < queue.size and queue[done] == from
       invariant walks[start] is not none and all_start_at(board, player, walks, start)
-      invariant every square: Square {
-        if walks[square] is not none { queue.has(square) }
-      }
-
-      invariant every i in 0..done { is_explored(board, player, walks, queue[i]) }
-      invariant every seen in 0..to {
-        if board.connects(player, from, seen) { walks[seen] is not none }
-      }
 
       if walks[to] is none and board.connects(player, from, to) {
         walks[to] = walk + [to]

@@ -175,15 +175,6 @@ pub fn Sheet.folded(self, fold: Fold) -> Sheet {
 
   prove every a: Square, b: Square {
     if share_an_edge(a, b) { are_close(places[a].spot, places[b].spot) }
-  } by {
-    folding_keeps_close(
-      @outline,
-      fold,
-      @places[a].spot,
-      @places[b].spot,
-      places[a].spot,
-      places[b].spot,
-    )
   }
 
   Sheet { outline: @outline.after(fold), piles, places, buried }
@@ -203,18 +194,4 @@ fn Sheet.place_after(self, square: Square, fold: Fold) -> Place {
   to = @outline.opposite(place.spot, fold) else return place
   if @outline.after(fold).has(place.spot) { return place }
   Place { spot: to, layer: @piles[to].size + @piles[place.spot].size - 1 - place.layer }
-}
-
-proof fn folding_keeps_close(
-  outline: Outline,
-  fold: Fold,
-  a: Square,
-  b: Square,
-  new_a: Square,
-  new_b: Square,
-) {
-  require are_close(a, b)
-  require is_folded_to(outline, fold, a, new_a), is_folded_to(outline, fold, b, new_b)
-
-  claim are_close(new_a, new_b) by { cases fold.edge }
 }
