@@ -22,3 +22,20 @@ The brief leaves these open. Each has the answer that the program follows today.
 5. Nobody draws on a square that's taken, or that has ever been covered.
 6. Nobody folds more often than they're allowed, the computer included.
 7. Both players always have a way left to link their landmarks, so every game ends with a winner.
+
+## Other rules
+- X moves first. O's landmarks are X's turned half way around the map. A player's own landmarks are
+  at least 6 steps apart, and at least 3 from the rival's.
+- A player can't pass.
+- If one move links both players' landmarks, whoever made it wins. A move that links only the
+  rival's loses.
+- Streets that only lie side by side on the folded sheet, as at a flap's loose edge, don't connect.
+- A fold is counted from the edge of the sheet as it now lies. Any grid line can be creased, and the
+  smaller side is the one that moves.
+- A refused or unreadable line costs no turn. Capitals and extra spaces are ignored.
+- `undo` goes back to just before the last move that a person made, and can be repeated.
+- The computer looks 1, 3 or 6 turns ahead at its three levels, and 4 for a hint. It tries every
+  move for its first turn, and follows up the 10 most promising after that. In the same town, the
+  same moves get the same replies.
+- The program exits with 0 after a win, `quit` or the end of its input, and with 2 for a wrong
+  option or input that can't be read.

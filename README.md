@@ -1,3 +1,78 @@
 # Streets Across the Fold
 
-A connection game on a paper town map. SPEC.md has the brief.
+A connection game on a paper town map, played at the terminal against the computer or a friend.
+Link your three landmarks first. On each turn, draw one street or spend one of your three folds.
+
+    stet build                          # writes tmp/main
+    tmp/main                            # you're X, against the computer, in a random town
+    tmp/main --town 1 -x hard -o human  # each side is human, easy, medium or hard
+
+## Rules
+- Your streets connect when they share an edge on the flat map, even under a flap, and when one lies
+  directly on the other. A landmark counts as a street.
+- A fold turns over up to half of the sheet. What it covers is buried for good. The paper is thin, so
+  you can still draw on the flap, by its squares' names.
+- Nobody can be cut off. A street that would do that is shared by both players, and a fold that
+  would do it is refused. So there are no draws.
+
+| Type | To |
+|-|-|
+| `c4` or `draw c4` | draw a street |
+| `fold left 2` | fold 2 columns over from the left, or from the `right`, `top` or `bottom` |
+| `try fold left 4` | see what a move would do |
+| `layers` | print every layer of the folded sheet |
+| `hint`, `undo`, `show`, `help`, `quit` | |
+
+This game ends with a fold that lays X's landmark a4 on the street at h4:
+
+    printf '%s\n' h3 b7 h4 c7 g4 c6 f4 c5 f5 c4 f6 d6 'fold left 4' | tmp/main --town 1 -o human
+
+```
+   FLAT                                  FOLDED
+    a   b   c   d   e   f   g   h         e   f   g   h
+1   ·   ·   ·   · ┊░░░ ░░░ ░░░ ░░░    1  ·/░ ·/░ ·/░ ·/░
+                  ┊                      d1  c1  b1  a1
+2   ·   ·  [O]  · ┊░░░ ░░░ ░░░ ░X░    2  ·/░ O/░ ·/░ ·/X
+                  ┊             ┃        d2  c2  b2  a2
+3   ·   ·   ·   · ┊░░░ ░░░ ░░░ ░x░    3  ·/░ ·/░ ·/░ ·/x
+                  ┊             ┃        d3  c3  b3  a3
+4  [X]  ·   o   · ┊░░░ ░x░━░x░━░x░    4  ·/░ o/x ·/x X/x
+            ║     ┊     ┃                d4  c4  b4  a4
+5   ·   ·   o   · ┊░░░ ░x░ ░░░ ░O░    5  ·/░ o/x ·/░ ·/O
+            ║     ┊     ┃                d5  c5  b5  a5
+6   ·   ·   o═══o ┊░░░ ░x░ ░░░ ░░░    6  o/░ o/x ·/░ ·/░
+            ║     ┊     ┃                d6  c6  b6  a6
+7  [O]══o═══o   · ┊░░░ ░X░ ░░░ ░░░    7  ·/░ o/X o/░ O/░
+                  ┊                      d7  c7  b7  a7
+8   ·   ·   ·   · ┊░░░ ░░░ ░░░ ░░░    8  ·/░ ·/░ ·/░ ·/░
+                                         d8  c8  b8  a8
+X joins: a4~h4
+X wins: [h2]-h3-h4~[a4]~h4-g4-f4-f5-f6-[f7]
+```
+
+`[X]` is a landmark, `x` a street, `+` a shared street, `·` open and `░` buried. On the folded sheet,
+`o/x` is a pile with an `o` on top of an `x`, and the top square is named below it. In a route, `~`
+is a step through a fold.
+
+## What's proved
+- Every square is in the folded sheet exactly once, and the paper never tears.
+- A fold lays its flap down as a mirror image, with its layers reversed, and moves nothing else. It
+  buries just what it covers, and a buried square stays buried.
+- No move breaks a connection, so a route that exists stays a route. (`undo` goes back to an earlier
+  position, and isn't a move.)
+- A win is announced only with a continuous route through the winner's three landmarks. The check
+  for a winner never misses such a route.
+- A street can be drawn on any square that's blank and not buried, and on no other. It changes only
+  that square.
+- Each player starts with three folds, each fold costs its maker one, and none is made without one.
+
+These rest on short definitions of "share an edge", "face to face" and "connect", which are checked
+by examples.
+
+## What's only tested
+- The count of streets that a player needs, against a plain model. That count decides when a street
+  is shared and when a fold is refused, so "nobody can be cut off" and "every game has a winner" are
+  tested, by random games, and not proved.
+- Who wins when one move links both players.
+- The computer's search. Its moves go through the same rules as a person's.
+- The towns, reading commands, the turn loop, and all printed text, including the maps and the route.
