@@ -1,6 +1,26 @@
 import random
 import ./examples { inland_town, move, played, square }
-import ./grid { all_squares }
+import ./grid { all_squares, steps_between }
+
+// `Town.numbered` is proved to keep these distances, so this covers every town that can be played.
+test "every town with its landmarks spread out starts with a way for both, and no winner" {
+  var towns = 0
+  for a in all_squares {
+    far = all_squares[a..].filter(other => steps_between(a, other) >= 6)
+    for at, b in far {
+      for c in far[at..].filter(other => steps_between(b, other) >= 6) {
+        town = Town { x_landmarks: [a, b, c] }
+        if town.landmarks(:o).any(o => [a, b, c].any(x => steps_between(x, o) < 3)) { continue }
+
+        game = Game.new(town)
+        expect game.streets_needed(:x) > 0 and game.streets_needed(:o) == game.streets_needed(:x)
+        towns += 1
+      }
+    }
+  }
+
+  expect towns == 1304
+}
 
 test "players take turns, and each has their own folds" {
   game = played("fold left 1, d3, fold right 1", inland_town())

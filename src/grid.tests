@@ -11,6 +11,14 @@ test parse_square {
   ""    => none
 }
 
+test steps_between {
+  0, 0   => 0
+  0, 63  => 14
+  56, 7  => 14
+  7, 8   => 8
+  10, 25 => 3
+}
+
 test "every square's name reads back" {
   for square in all_squares { expect parse_square(square_name(square)) == square }
 }

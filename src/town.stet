@@ -39,6 +39,16 @@ fn Town.is_spread_out(self) -> Bool {
 
 // The same number always gives the same town.
 pub fn Town.numbered(number: u64) -> Town {
+  // A player's landmarks are at least 6 steps from each other, and at least 3 from the rival's.
+  claim every player: Player {
+    [a, b, c] = result.landmarks(player)
+    steps_between(a, b) >= 6 and steps_between(b, c) >= 6 and steps_between(a, c) >= 6
+  }
+
+  claim every own in result.landmarks(:x) {
+    every rival in result.landmarks(:o) { steps_between(own, rival) >= 3 }
+  }
+
   var rng = random.new(number)
   loop {
     town = Town {

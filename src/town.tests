@@ -5,6 +5,7 @@ test "a town has six separate landmarks, and looks the same from both sides" (nu
   for at in 0..3 {
     expect xs[at] / 8 + os[at] / 8 == 7 and xs[at] % 8 + os[at] % 8 == 7
     expect steps_between(xs[at], xs[(at + 1) % 3]) >= 6
+    expect os.all(rival => steps_between(xs[at], rival) >= 3)
   }
 }
 
