@@ -120,11 +120,15 @@ fn needs_of(board: Board, contacts: Contacts) -> [Size; 2] fails Refusal {
   [x, o]
 }
 
-// If one move links both players' landmarks, whoever made it wins.
 pub fn Game.victory(self) -> Victory? {
   claim if result is some(victory) { is_route(@board, victory.winner, victory.route) }
   claim if result is none {
     every player: Player, squares: List<Square> { not is_route(@board, player, squares) }
+  }
+
+  // Whoever links their own landmarks wins, even if the same move links the rival's.
+  claim every squares: List<Square>, player: Player {
+    if player != @turn and is_route(@board, player, squares) { result?.winner == player }
   }
 
   mover = @turn.rival()

@@ -77,6 +77,22 @@ test "a fold that links both players' landmarks wins for its maker" {
   expect played("{both_ready}, a4, fold left 4").victory()?.winner == :o
 }
 
+test "a shared street that links both players' landmarks wins for its maker" {
+  // X's streets run down column d, and O's along row 4 and on to e1 and e8. They cross at d4.
+  town = Town { x_landmarks: [square("d1"), square("d8"), square("f5")] }
+  both_ready = "d2, e2, d3, e3, d5, e4, d6, f4, d7, g4, e5, g5, "
+    + "a1, g6, a2, f6, a3, e6, b1, e7, b2, b4, b3, a4"
+  for (moves, maker) in [("{both_ready}", Player.x), ("{both_ready}, a5", Player.o)] {
+    game = played(moves, town)
+    expect game.victory() is none
+
+    ended = game.after(move("d4"))
+    expect ended.board.ink[square("d4")] == :shared_street
+    expect Player.all.all(player => find_route(ended.board, player) is not none)
+    expect ended.victory()?.winner == maker
+  }
+}
+
 // Makes a random move that's allowed, with a fold about one time in five.
 fn random_turn(game: Game, edit rng: random.Rng) -> Game {
   var moves = copy all_moves
