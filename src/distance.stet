@@ -1,7 +1,7 @@
 // Counts the streets that a player still has to draw. The computer asks this of every move that it
 // considers, so it works on sets of squares, with one bit for each.
 import ./board { Board }
-import ./grid { Square, side, square_count }
+import ./grid { Square, share_an_edge, side, square_count }
 import ./sheet { Sheet }
 import ./town { Player }
 
@@ -13,23 +13,55 @@ const last_column: SquareSet = 0x8080_8080_8080_8080
 // More than any real cost, even of three ways added together.
 const unreachable = 3 * square_count
 
-fn only(square: Square) -> SquareSet { u64(1) << square }
+fn only(square: Square) -> SquareSet {
+  claim every other: Square { has_bit(result, other) == (other == square) }
 
-fn for_each_square(set: SquareSet, visit: fn(Square)) {
-  var rest = set
-  while rest != 0 {
-    visit(rest.trailing_zeros())
-    rest &= rest - 1
+  u64(1) << square
+}
+
+// The squares that share an edge with any of these.
+fn beside(set: SquareSet) -> SquareSet {
+  claim every to: Square {
+    has_bit(result, to) == any from: Square { has_bit(set, from) and share_an_edge(from, to) }
   }
+
+  (set <<% side) | (set >> side) | ((set & ~last_column) <<% 1) | ((set & ~first_column) >> 1)
+}
+
+fn remove_first(edit set: SquareSet) -> Square {
+  require set != 0
+
+  claim has_bit(old set, result)
+  claim every other: Square {
+    has_bit(set, other) == (has_bit(old set, other) and other != result)
+  }
+
+  first = set.trailing_zeros()
+  set &= set - 1
+  first
 }
 
 // Which squares of a sheet are face to face. It only changes with a fold.
 pub type Contacts { faces: [SquareSet; square_count], in_contact: SquareSet }
 
+spec fn Contacts.pairs(self, a: Square, b: Square) -> Bool {
+  has_bit(@in_contact, a) and has_bit(@faces[a], b)
+}
+
+pub spec fn Contacts.are_of(self, sheet: Sheet) -> Bool {
+  every a: Square, b: Square { @pairs(a, b) == sheet.face_to_face(a, b) }
+}
+
 pub fn Contacts.of(sheet: Sheet) -> Contacts {
+  claim result.are_of(sheet)
+
   var contacts = Contacts { faces: [0; square_count], in_contact: 0 }
-  for pile in sheet.piles {
+  for spot, pile in sheet.piles {
+    invariant contacts.are_listed_up_to(sheet, spot, 0)
+
     for layer in 1..pile.size {
+      invariant contacts.are_listed_up_to(sheet, spot, layer)
+
       (lower, upper) = (pile[layer - 1], pile[layer])
       contacts.faces[lower] |= only(upper)
       contacts.faces[upper] |= only(lower)
@@ -40,11 +72,39 @@ pub fn Contacts.of(sheet: Sheet) -> Contacts {
   contacts
 }
 
+spec fn Contacts.are_listed_up_to(self, sheet: Sheet, spot: Int, layer: Int) -> Bool {
+  every a: Square, b: Square {
+    (at, other) = (sheet.places[a], sheet.places[b])
+    is_done = at.spot < spot or (at.spot == spot and at.layer < layer and other.layer < layer)
+    has_bit(@faces[a], b) == (sheet.face_to_face(a, b) and is_done)
+      and if has_bit(@faces[a], b) { has_bit(@in_contact, a) }
+  }
+}
+
 // The squares that are one step from any of these, over an edge or through a fold.
 fn Contacts.around(self, set: SquareSet) -> SquareSet {
-  var near =
-    (set <<% side) | (set >> side) | ((set & ~last_column) <<% 1) | ((set & ~first_column) >> 1)
-  for_each_square(set & @in_contact, square => near |= @faces[square])
+  claim every to: Square {
+    has_bit(result, to) == any from: Square {
+      has_bit(set, from) and (share_an_edge(from, to) or @pairs(from, to))
+    }
+  }
+
+  var near = beside(set), rest = set & @in_contact
+  while rest != 0 {
+    invariant every from: Square {
+      if has_bit(rest, from) { has_bit(set, from) and has_bit(@in_contact, from) }
+    }
+
+    invariant every to: Square {
+      has_bit(near, to) == any from: Square {
+        has_bit(set, from)
+          and (share_an_edge(from, to) or (@pairs(from, to) and not has_bit(rest, from)))
+      }
+    }
+
+    near |= @faces[remove_first(edit rest)]
+  }
+
   near
 }
 
@@ -89,8 +149,8 @@ fn costs_from(
       near = contacts.around(ring)
     }
 
-    for_each_square(ring, square => costs[square] = cost)
     reached |= ring
+    while ring != 0 { costs[remove_first(edit ring)] = cost }
     ring = near & open & ~reached
     cost += 1
   }
