@@ -16,8 +16,14 @@ pub type Board {
   pub readonly sheet: Frozen<Sheet>,
   pub readonly ink: [Ink; square_count],
 }
+  // Nobody ever loses a landmark.
+  claim every player: Player {
+    every landmark in @town.landmarks(player) { @ink[landmark] == :street(player) }
+  }
 
 pub fn Board.new(town: Town) -> Board {
+  require every landmark in town.landmarks(:x) { not town.landmarks(:o).has(landmark) }
+
   var ink = [Ink.blank; square_count]
   for player in Player.all {
     for landmark in town.landmarks(player) { ink[landmark] = :street(player) }

@@ -5,6 +5,7 @@ import ./grid { Square, side, square_count }
 import ./route { find_route, is_route }
 import ./sheet { Edge, Fold }
 import ./town { Player, Town }
+import ./way { has_way }
 
 pub const folds_each = 3
 
@@ -21,6 +22,13 @@ pub type Game {
   needs: [Size; 2],  // These aren't optional, since no move may leave a player without a way.
   contacts: Frozen<Contacts>,
 }
+  // Nobody is ever cut off.
+  claim every player: Player { has_way(@board, player) }
+  // What's kept for speed is never out of date.
+  claim @contacts.are_of(@board.sheet)
+  claim every player: Player {
+    streets_needed(@board, @contacts, player) == @needs[Int(player)]
+  }
 
 pub fn Game.new(town: Town) -> Game {
   claim result.turn == :x and every player: Player { result.folds_left(player) == 3 }
@@ -115,6 +123,8 @@ fn Game.after_folding(self, fold: Fold) -> Game fails Refusal {
 }
 
 fn needs_of(board: Board, contacts: Contacts) -> [Size; 2] fails Refusal {
+  proved require contacts.are_of(board.sheet)
+
   x = streets_needed(board, contacts, :x) else fail Refusal.cuts_off(:x)
   o = streets_needed(board, contacts, :o) else fail Refusal.cuts_off(:o)
   [x, o]
