@@ -64,6 +64,8 @@ pub fn Board.folded(self, fold: Fold) -> Board {
   require @sheet.outline.allows(fold)
 
   claim keeps_connections(self, result)
+  claim never panics
+  claim terminates
 
   Board { ..self, sheet: Frozen.of(@sheet.folded(fold)) }
 }

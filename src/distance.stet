@@ -37,7 +37,7 @@ fn beside(set: SquareSet) -> SquareSet {
 fn remove_first(edit set: SquareSet) -> Square {
   require set != 0
 
-  claim has_bit(old set, result)
+  claim has_bit(old set, result) and set < old set
   claim every other: Square {
     has_bit(set, other) == (has_bit(old set, other) and other != result)
   }
@@ -99,6 +99,8 @@ fn Contacts.around(self, set: SquareSet) -> SquareSet {
       }
     }
 
+    decreases rest
+
     near |= @faces[remove_first(edit rest)]
   }
 
@@ -133,6 +135,8 @@ pub fn streets_needed(board: Board, contacts: Contacts, player: Player) -> Size?
   proved require contacts.are_of(board.sheet)
 
   claim (result is not none) == has_way(board, player)
+  claim never panics
+  claim terminates
 
   ground = Ground.of(board, player)
 
@@ -180,6 +184,8 @@ fn costs_from(start: Square, ground: Ground, contacts: Contacts) -> [Int; square
       if has_bit(ring, square) { ground.price(square) <= cost }
     }
 
+    decreases square_count - cost
+
     // The player's own streets are free to follow.
     var near = contacts.around(ring)
     while (near & ground.own & ~reached & ~ring) != 0 {
@@ -188,6 +194,8 @@ fn costs_from(start: Square, ground: Ground, contacts: Contacts) -> [Int; square
       invariant every square: Square {
         if has_bit(ring, square) { ground.price(square) <= cost }
       }
+
+      decreases u64.max_value() - ring
 
       proof next_squares_are_reached(ground, contacts, start, reached, ring, near)
       ring |= near & ground.own & ~reached
@@ -202,6 +210,8 @@ fn costs_from(start: Square, ground: Ground, contacts: Contacts) -> [Int; square
       invariant every square: Square {
         if has_bit(ring, square) { has_bit(reached, square) and ground.price(square) <= cost }
       }
+
+      decreases ring
 
       costs[remove_first(edit ring)] = cost
     }

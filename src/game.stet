@@ -1,11 +1,11 @@
 // The rules: whose turn it is, which moves are allowed, and who has won.
-import ./board { Board, keeps_connections }
+import ./board { Board, Ink, keeps_connections }
 import ./distance { Contacts, streets_needed }
 import ./grid { Square, side, square_count }
 import ./route { find_route, is_route }
 import ./sheet { Edge, Fold }
 import ./town { Player, Town }
-import ./way { has_way }
+import ./way { has_way, way_lasts }
 
 pub const folds_each = 3
 
@@ -56,13 +56,43 @@ fn list_moves() -> List<Move> {
 
 // The game after the player whose turn it is makes a move.
 pub fn Game.after(self, move: Move) -> Game fails Refusal {
+  // Every move gets an answer.
+  claim never panics
+  claim terminates
+
   claim if succeeds {
     keeps_connections(@board, result.board) and result.turn != @turn
   }
 
   // Any square that's blank and has never been covered can be drawn on, and no other.
   claim if move is :draw(square) {
-    succeeds == (@board.ink[square] is :blank and not @board.sheet.buried[square])
+    if @board.ink[square] is not :blank {
+      fails Refusal.taken(named) and named == square
+    } else if @board.sheet.buried[square] {
+      fails Refusal.buried(named) and named == square
+    } else {
+      succeeds
+    }
+  }
+
+  // A street is its maker's alone, unless that would cut the rival off.
+  claim if succeeds and move is :draw(drawn) {
+    own = Ink.street(@turn)
+    rival_can_spare_it = has_way(@board.with_street(drawn, own), result.turn)
+    result.board.ink[drawn] == if rival_can_spare_it { own } else { :shared_street }
+  }
+
+  // A fold is refused for these three reasons and no other, and the reason that's given is true.
+  claim if move is :fold(fold) {
+    if @folds_left(@turn) == 0 {
+      fails Refusal.no_folds_left
+    } else if 2 * fold.width > @board.sheet.outline.span(fold.edge) {
+      fails Refusal.too_wide
+    } else if every player: Player { has_way(@board.folded(fold), player) } {
+      succeeds
+    } else {
+      fails Refusal.cuts_off(stranded) and not has_way(@board.folded(fold), stranded)
+    }
   }
 
   // A street changes its own square, and nothing else on the board.
@@ -101,9 +131,12 @@ fn Game.after_drawing(self, square: Square) -> Game fails Refusal {
   if @board.sheet.buried[square] { fail Refusal.buried(square) }
 
   var board = @board.with_street(square, :street(@turn))
+  proof way_lasts(@board, board, @turn)
   needs = needs_of(board, @contacts) catch _ {
     // The rival can't do without this square, so they have the right of way over it.
     board = @board.with_street(square, :shared_street)
+    proof way_lasts(@board, board, :x)
+    proof way_lasts(@board, board, :o)
     needs_of(board, @contacts) catch _ { panic("a shared street is in nobody's way") }
   }
 

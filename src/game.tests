@@ -104,6 +104,16 @@ fn random_turn(game: Game, edit rng: random.Rng) -> Game {
   panic("there's always a move")
 }
 
+// Whether the player would have a route if they drew on every open square. This uses neither the
+// count of streets nor `has_way`, so it also checks what the claims mean by a way.
+fn could_still_win(take board: Board, player: Player) -> Bool {
+  for square in all_squares {
+    if board.is_open(square) { board = board.with_street(square, :street(player)) }
+  }
+
+  find_route(board, player) is not none
+}
+
 test "a random game keeps a way open for both players, and ends with a winner" (seed: u64) {
   var rng = random.new(seed), game = Game.new(Town.numbered(seed)), turns = 0
   while game.victory() is none {
@@ -112,15 +122,51 @@ test "a random game keeps a way open for both players, and ends with a winner" (
     expect turns <= 58 + 2 * folds_each
 
     for player in Player.all {
-      // If the player could draw on every open square, they'd have a route.
-      var filled = game.board
-      for open in all_squares.filter(square => game.board.is_open(square)) {
-        filled = filled.with_street(open, :street(player))
-      }
-
-      expect find_route(filled, player) is not none
+      expect could_still_win(game.board, player)
       fresh = streets_needed(game.board, Contacts.of(game.board.sheet), player)
       expect game.streets_needed(player) == fresh
     }
   }
+}
+
+fn expect_fair_answer(game: Game, move: Move) {
+  (board, mover) = (game.board, game.turn)
+  match move {
+    :draw(square) if board.ink[square] is not :blank => expect game.after(move) fails :taken(_)
+    :draw(square) if board.sheet.buried[square] => expect game.after(move) fails :buried(_)
+    :draw(square) => {
+      ink = game.after(move).board.ink[square]
+      if could_still_win(board.with_street(square, :street(mover)), mover.rival()) {
+        expect ink == :street(mover)
+      } else {
+        expect ink == :shared_street
+      }
+    }
+    :fold(_) if game.folds_left(mover) == 0 => expect game.after(move) fails :no_folds_left
+    :fold(fold) if not board.sheet.outline.allows(fold) => expect game.after(move) fails :too_wide
+    :fold(fold) => {
+      match Player.all.filter(player => not could_still_win(board.folded(fold), player)) {
+        [] => expect game.after(move) succeeds
+        [:o] => expect game.after(move) fails :cuts_off(:o)
+        else => expect game.after(move) fails :cuts_off(:x)
+      }
+    }
+  }
+}
+
+test "in a random game, no street is shared and no fold refused without its reason" (seed: u64) {
+  var rng = random.new(seed), game = Game.new(Town.numbered(seed))
+  while game.victory() is none {
+    for _ in 0..4 {
+      expect_fair_answer(game, all_moves[rng.below(all_moves.size)])
+    }
+
+    game = random_turn(game, edit rng)
+  }
+}
+
+// The computer and the list of allowed folds only see what's in `all_moves`.
+test "every move is listed once" {
+  expect all_moves.size == 64 + 4 * 4
+  expect all_moves.all(move => all_moves.count(other => other == move) == 1)
 }

@@ -103,3 +103,19 @@ pub proof fn ways_meet(board: Board, player: Player) {
     reaches_onward(board, player, a, junction, other)
   }
 }
+
+// A street that a player can use leaves them their way.
+pub proof fn way_lasts(before: Board, after: Board, player: Player) {
+  require has_way(before, player), after.town == before.town
+  require every a: Square, b: Square {
+    if could_connect(before, player, a, b) { could_connect(after, player, a, b) }
+  }
+
+  claim has_way(after, player)
+
+  prove every trail: Trail, from: Square, to: Square {
+    if leads(before, player, trail, from, to) { could_reach(after, player, from, to) }
+  } by {
+    prove leads(after, player, trail, from, to)
+  }
+}
