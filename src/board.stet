@@ -36,6 +36,10 @@ pub fn Board.is_open(self, square: Square) -> Bool {
   @ink[square] is :blank and not @sheet.buried[square]
 }
 
+pub spec fn Board.is_full(self) -> Bool {
+  every square: Square { not @is_open(square) }
+}
+
 // Whether a player can step from one square to the other. Streets run on around a crease and under
 // a flap, so squares that share an edge on the map connect however the sheet is folded.
 pub fn Board.connects(self, player: Player, a: Square, b: Square) -> Bool {

@@ -1,7 +1,7 @@
 // The rules: whose turn it is, which moves are allowed, and who has won.
 import ./board { Board, Ink, keeps_connections }
 import ./distance { Contacts, streets_needed }
-import ./grid { Square, side, square_count }
+import ./grid { Square, all_squares, side, square_count }
 import ./route { find_route, is_route }
 import ./sheet { Edge, Fold }
 import ./town { Player, Town }
@@ -41,6 +41,13 @@ pub fn Game.new(town: Town) -> Game {
 
 pub fn Game.folds_left(self, player: Player) -> Size { @folds[Int(player)] }
 pub fn Game.streets_needed(self, player: Player) -> Size { @needs[Int(player)] }
+
+// No game can last longer than this.
+pub spec fn Game.most_turns_left(self) -> Int {
+  range_list(0, square_count).count(square => @board.is_open(square))
+    + @folds_left(:x)
+    + @folds_left(:o)
+}
 
 // Every move that might be allowed. `after` decides which are.
 pub const all_moves: List<Move> = list_moves()
@@ -120,6 +127,9 @@ pub fn Game.after(self, move: Move) -> Game fails Refusal {
     }
   }
 
+  // Every move uses something up, so a game can't go on forever.
+  claim if succeeds { result.most_turns_left() < @most_turns_left() }
+
   match move {
     :draw(square) => @after_drawing(square)
     :fold(fold) => @after_folding(fold)
@@ -168,6 +178,11 @@ pub fn Game.victory(self) -> Victory? {
   claim if result is none {
     every player: Player, squares: List<Square> { not is_route(@board, player, squares) }
   }
+
+  // There are no draws: until somebody has won, there's a square to draw on.
+  claim if result is none { not @board.is_full() }
+  claim never panics
+  claim terminates
 
   // Whoever links their own landmarks wins, even if the same move links the rival's.
   claim every squares: List<Square>, player: Player {

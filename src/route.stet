@@ -2,6 +2,7 @@
 import ./board { Board, keeps_connections }
 import ./grid { Square, all_squares, square_count }
 import ./town { Player }
+import ./way { Trail, could_reach, has_way, leads }
 
 pub spec fn is_walk(board: Board, player: Player, squares: [Square]) -> Bool {
   every i in 1..squares.size { board.connects(player, squares[i - 1], squares[i]) }
@@ -20,7 +21,15 @@ pub fn find_route(board: Board, player: Player) -> List<Square>? {
     every squares: List<Square> { not is_route(board, player, squares) }
   }
 
+  // With no open square left, a player who has a way has a route.
+  claim if board.is_full() and has_way(board, player) { result is not none }
+
   [a, b, c] = board.town.landmarks(player)
+  proof if has_way(board, player) {
+    way.reaches_back(board, player, a, b)
+    way.reaches_onward(board, player, b, a, c)
+  }
+
   var best = try route_via(board, player, a, b, c)
   if route_via(board, player, b, a, c) is some(route) and route.size < best.size { best = route }
   if route_via(board, player, a, c, b) is some(route) and route.size < best.size { best = route }
@@ -54,7 +63,19 @@ fn route_via(
     }
   }
 
+  claim if board.is_full()
+      and could_reach(board, player, middle, first)
+      and could_reach(board, player, middle, last) {
+    result is not none
+  }
+
   walks = walks_from(board, player, middle)
+  prove every trail: Trail, end: Square {
+    if board.is_full() and leads(board, player, trail, middle, end) { walks[end] is not none }
+  } by {
+    walk_stays_within(board, player, walks, trail.squares)
+  }
+
   prove every squares: List<Square> {
     if is_walk(board, player, squares) and squares.has(middle) {
       every square in squares { walks[square] is not none }
@@ -97,6 +118,8 @@ fn walks_from(board: Board, player: Player, start: Square) -> Walks {
   claim result[start] is not none
   claim all_start_at(board, player, result, start)
   claim is_complete(board, player, result)
+  claim never panics
+  claim terminates
 
   var walks: Walks = List.filled(square_count, none), queue: List<Square> = [start], done = 0
   walks[start] = [start]
@@ -107,11 +130,15 @@ fn walks_from(board: Board, player: Player, start: Square) -> Walks {
     }
 
     invariant every i in 0..done { is_explored(board, player, walks, queue[i]) }
+    invariant every square in queue { walks[square] is not none }
+    invariant queue.size + walks.count(walk => walk is none) == square_count
+    decreases square_count - done
 
     from = queue[done]
     walk = walks[from] else panic("a square is reached before it's queued")
     for to in 0..square_count {
       invariant walks[start] is not none and all_start_at(board, player, walks, start)
+      invariant queue.size + walks.count(found => found is none) == square_count
 
       if walks[to] is none and board.connects(player, from, to) {
         walks[to] = walk + [to]
