@@ -1,3 +1,5 @@
+import ./paper { are_neighbors, name_of }
+
 test parse_square {
   "a1"  => 0
   "h1"  => 7
@@ -26,4 +28,11 @@ test "every square's name reads back" {
 test "squares share an edge along a row or a column, and not around the map's edge" {
   expect all_squares.filter(square => share_an_edge(9, square)) == [1, 8, 10, 17]
   expect all_squares.filter(square => share_an_edge(7, square)) == [6, 15]
+}
+
+test "every name and every edge agrees with the model's" {
+  for a in all_squares {
+    expect square_name(a) == name_of(a)
+    expect all_squares.all(b => share_an_edge(a, b) == are_neighbors(a, b))
+  }
 }

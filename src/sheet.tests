@@ -1,5 +1,6 @@
 import ./examples { square }
 import ./grid { all_squares, square_name }
+import ./paper { Paper }
 
 fn after_folds(folds: [(Edge, FlapWidth)]) -> Sheet {
   var sheet = Sheet.flat()
@@ -36,51 +37,26 @@ test "a flap can't be wider than the rest" {
   expect outline.allows(Fold { edge: :top, width: 4 })
 }
 
-// The model is rows of piles. It only folds from the left, and turns the table for other edges.
-type Paper = List<List<List<Int>>>
-
-fn turned_clockwise(paper: Paper) -> Paper {
-  List.filled_by(paper[0].size, column => paper.reversed().map(row => copy row[column]))
-}
-
-fn fold_model(take paper: Paper, fold: Fold) -> Paper {
-  turns = match fold.edge {
-    :left => 0
-    :bottom => 1
-    :right => 2
-    :top => 3
-  }
-
-  for _ in 0..turns { paper = turned_clockwise(paper) }
-  for edit row in paper {
-    flap = copy row[..fold.width]
-    row.remove_range(0, fold.width)
-    for at, pile in flap.reversed() { row[at].append(pile.reversed()) }
-  }
-
-  for _ in turns..4 { paper = turned_clockwise(paper) }
-  paper
-}
-
 test "the sheet folds like a plain model of paper" (folds: List<Fold>) {
-  var sheet = Sheet.flat(), covered = Set<Int>()
-  var paper: Paper = List.filled_by(8, row => List.filled_by(8, column => [8 * row + column]))
+  var sheet = Sheet.flat(), paper = Paper.flat()
   for fold in folds {
-    span = if fold.edge is :left | :right { paper[0].size } else { paper.size }
-    expect sheet.outline.allows(fold) == (fold.width <= span - fold.width)
+    expect sheet.outline.allows(fold) == paper.allows(fold)
     if not sheet.outline.allows(fold) { continue }
 
     sheet = sheet.folded(fold)
-    paper = fold_model(paper, fold)
-    for y, row in paper {
+    paper.fold(fold)
+    for y, row in paper.rows {
       for x, pile in row {
         spot = square_at(sheet.outline.left + x, sheet.outline.top + y)
         expect sheet.piles[spot].map(s => Int(s)) == pile
-        covered.extend(pile[..pile.size - 1])
       }
     }
 
     expect sheet.piles.flat_map(pile => copy pile).sorted() == all_squares
-    expect all_squares.all(s => sheet.buried[s] == covered.has(s))
+    expect all_squares.all(s => sheet.buried[s] == paper.covered.has(s))
+  }
+
+  for a in all_squares {
+    for b in all_squares { expect sheet.face_to_face(a, b) == paper.face_to_face(a, b) }
   }
 }
