@@ -37,3 +37,10 @@ pub fn played(moves: Str, town: Town = corner_town()) -> Game {
   for text in moves.split(',') { game = game.after(move(text)) }
   game
 }
+
+// The characters that a player sees at a position in a line, which are blank past its end.
+pub fn seen_at(line: Str, from: Int, count: Int) -> Text {
+  var text = ""
+  for char in line.pad_end(from + count).char_list()[from..from + count] { text.push_char(char) }
+  text
+}

@@ -1,10 +1,14 @@
 // These tests run the real main on a simulated machine.
 // In town 1, X has h2, a4 and f7, and O has c2, h5 and a7.
+import random
 import server/scenarios { run_command }
+import ./command { move_text }
+import ./game { all_moves }
+import ./referee { expect_fair_game }
 
-// Plays in town 1, with a comma between the lines that are typed. Returns all that's printed.
-fn transcript(typed: Str, options: Str = "-o human") -> Text {
-  result = run_command("--town 1 {options}", input: typed.replace(", ", "\n") + "\n")
+// Plays with a comma between the lines that are typed. Returns all that's printed.
+fn transcript(typed: Str, options: Str = "-o human", town: u64 = 1) -> Text {
+  result = run_command("--town {town} {options}", input: typed.replace(", ", "\n") + "\n")
   expect result.exit_code == 0 and result.stderr == ""
   result.stdout
 }
@@ -17,6 +21,19 @@ test "a game ends with the winner's route, and reads no further" with scenarios 
     expect printed.contains("X folds 4 columns over from the left.\n")
     expect printed.ends_with("\nX wins: [h2]-h3-h4~[a4]~h4-g4-f4-f5-f6-[f7]\n")
   })
+}
+
+test "people who type at random get a fair game, and a true route" (town: u64) with scenarios {
+  // Every square is tried, so the game has to end. Most folds are refused, so they're tried often.
+  var moves = copy all_moves, rng = random.new(town)
+  for _ in 0..rng.below(16) { moves.append(all_moves.filter(move => move is :fold(_))) }
+  rng.shuffle(edit moves)
+  typed = moves.map(move => move_text(move)).join(", ")
+  with_program(() => expect_fair_game(transcript(typed, town: town)))
+}
+
+test "computers play a fair game, which ends with a true route" (town: u64) with scenarios {
+  with_program(() => expect_fair_game(transcript("", "-x easy -o easy", town)))
 }
 
 test "a move that's refused says why, and costs no turn" with scenarios {

@@ -1,6 +1,6 @@
 import random
 import ./board { Ink }
-import ./examples { corner_board, fold, square }
+import ./examples { corner_board, fold, seen_at, square }
 import ./paper { Paper, are_neighbors, letter_of, name_of }
 import ./sheet { Edge, Fold }
 import ./town { Town }
@@ -111,13 +111,6 @@ fn Scene.mark(self, at: Int) -> Text {
 
 fn Scene.has_streets_on(self, title: Str, a: Int, b: Int) -> Bool {
   [a, b].all(at => @marks[at] == "+" or @marks[at].upper_ascii() == title)
-}
-
-// The characters that a player sees at a position in a line, which are blank past its end.
-fn seen_at(line: Str, from: Int, count: Int) -> Text {
-  var text = ""
-  for char in line.pad_end(from + count).char_list()[from..from + count] { text.push_char(char) }
-  text
 }
 
 test "the flat map shows every square, street and crease where it is" (seed: u64) {
