@@ -126,3 +126,65 @@ test "undo takes back a move and the computer's reply, and returns a fold" with 
     expect transcript("a4, undo").contains("There's no move to take back.")
   })
 }
+
+test "undo can be repeated, back to the start and no further" with scenarios {
+  options = each("-o human", "-o easy")
+  with_program(() => {
+    expect last_screen(transcript("h3, fold left 4, b1, undo, undo", options))
+      == last_screen(transcript("h3", options))
+
+    emptied = transcript("h3, fold left 4, undo, undo, undo", options)
+    expect position(emptied) == position(transcript("quit", options))
+    expect emptied.count("There's no move to take back.") == 1
+  })
+}
+
+test "when the computer moved first, undo leaves its opening move" with scenarios {
+  options = "-x easy -o human"
+  with_program(() => {
+    opening = transcript("quit", options)
+    expect opening.count("FLAT") == 2 and opening.contains("O to move:")
+    expect transcript("undo", options)
+      .ends_with("O to move:\nThere's no move to take back.\nO to move:\nThe game is unfinished.\n")
+
+    // There's a map at the start, after each of five moves and after each undo, but no new opening.
+    undone = transcript("b7, c7, undo, undo", options)
+    expect undone.count("FLAT") == 8 and last_screen(undone) == last_screen(opening)
+  })
+}
+
+// The last maps that were printed, with the counts and whose turn it is. It leaves out the list of
+// folds, which `show` doesn't repeat.
+fn position(printed: Str) -> Text {
+  (screen, _) = last_screen(printed).cut_text(" to move:")
+  screen.lines().filter(line => not line.contains(" can")).join("\n")
+}
+
+test "after any undos, previews and refusals, only the standing moves count" (town: u64)
+    with scenarios {
+  options = each("-o human", "-o easy", "-x easy -o human")
+  with_program(() => {
+    var rng = random.new(town), typed = List<Text>(), standing = List<Text>()
+    var positions: List<Text> = [position(transcript("quit", options, town))]
+
+    // Nobody can win this soon.
+    for _ in 0..8 {
+      move = move_text(all_moves[rng.below(all_moves.size)])
+      if standing.size == 3 or rng.below(3) == 0 {
+        typed.push("undo")
+        if standing.pop() is not none { _ = positions.pop() }
+      } else if rng.below(5) == 0 {
+        typed.push("try {move}, show")
+      } else {
+        typed.push(move)
+        direct = transcript((standing + [move]).join(", "), options, town)
+        if positions.last() != position(direct) {
+          standing.push(move)
+          positions.push(position(direct))
+        }
+      }
+
+      expect positions.last() == position(transcript(typed.join(", "), options, town))
+    }
+  })
+}
