@@ -24,6 +24,11 @@ pub type Board {
 pub fn Board.new(town: Town) -> Board {
   require every landmark in town.landmarks(:x) { not town.landmarks(:o).has(landmark) }
 
+  // Every square but the landmarks starts open.
+  claim result.town == town and every square: Square {
+    result.is_open(square) != (town.landmarks(:x).has(square) or town.landmarks(:o).has(square))
+  }
+
   var ink = [Ink.blank; square_count]
   for player in Player.all {
     for landmark in town.landmarks(player) { ink[landmark] = :street(player) }
@@ -58,6 +63,9 @@ pub fn Board.with_street(self, square: Square, ink: Ink) -> Board {
   require @is_open(square)
 
   claim keeps_connections(self, result)
+  claim result.sheet == @sheet and every other: Square {
+    result.ink[other] == if other == square { ink } else { @ink[other] }
+  }
 
   var board = self
   board.ink[square] = ink
@@ -68,6 +76,7 @@ pub fn Board.folded(self, fold: Fold) -> Board {
   require @sheet.outline.allows(fold)
 
   claim keeps_connections(self, result)
+  claim result.sheet == @sheet.folded(fold) and result.ink == @ink
   claim never panics
   claim terminates
 
