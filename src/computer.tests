@@ -12,6 +12,14 @@ test "it makes a winning fold" {
   expect game.after(choose_move(game, 2, 0)).victory()?.winner == :x
 }
 
+test "it makes a fold that links both players, and not one that links only its rival" {
+  both_ready = played("b1, g8, c1, f8, d1, e8, d2, e7, d3, e6")
+  expect both_ready.after(choose_move(both_ready, 1, 0)).victory()?.winner == :x
+
+  rival_ready = played("b1, a7, c1, a6, d1, a5, d2, b7, d3")
+  expect rival_ready.after(choose_move(rival_ready, 1, 0)).victory() is none
+}
+
 fn can_win_at_once(game: Game) -> Bool {
   all_moves.any(move => {
     next = game.after(move) catch _ { return false }

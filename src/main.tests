@@ -51,6 +51,13 @@ test "a move that's refused says why, and costs no turn" with scenarios {
   })
 }
 
+test "a player who has used three folds is offered none, and refused a fourth" with scenarios {
+  with_program(() => {
+    expect transcript("fold top 1, b4, fold left 1, c4, fold bottom 1, d4, fold top 1", town: 12)
+      .contains("X can't fold now.\nX to move:\nYou have no folds left.\nX to move:\n")
+  })
+}
+
 test "a shared street is pointed out" with scenarios {
   with_program(() => {
     expect transcript("a6, h1, a8, g1, b7")

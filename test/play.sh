@@ -16,6 +16,11 @@ cat first second | grep -q '^[XO] folds ' || fail "the computer never folded"
 [ "$(grep -c '^Type a square' out)" = 2 ] || fail "bad lines weren't refused"
 grep -q '^X draws c4' out || fail "the game didn't go on after bad lines"
 
+# Input that can't be read, such as a folder, exits with 2.
+code=0
+"$PROGRAM" --town 1 < . > out 2> errors || code=$?
+[ "$code" = 2 ] && grep -q '^streets: ' errors || fail "unreadable input exited with $code"
+
 # Over pipes, the prompt arrives before the program waits for an answer.
 mkfifo typed printed
 timeout 30 "$PROGRAM" --town 1 < typed > printed &
