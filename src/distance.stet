@@ -147,7 +147,6 @@ pub fn streets_needed(board: Board, contacts: Contacts, player: Player) -> Size?
   from_c = costs_from(c, ground, contacts)
   var fewest = unreachable
   for junction in 0..square_count {
-    invariant 0 <= fewest <= unreachable
     invariant (fewest < unreachable) == any met in 0..junction {
       from_a[met] < unreachable and from_b[met] < unreachable and from_c[met] < unreachable
     }
@@ -190,7 +189,6 @@ fn costs_from(start: Square, ground: Ground, contacts: Contacts) -> [Int; square
     var near = contacts.around(ring)
     while (near & ground.own & ~reached & ~ring) != 0 {
       invariant ring != 0 and ground.is_searched(start, reached, ring)
-      invariant near == contacts.around(ring)
       invariant every square: Square {
         if has_bit(ring, square) { ground.price(square) <= cost }
       }

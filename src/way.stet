@@ -88,12 +88,15 @@ pub proof fn ways_meet(board: Board, player: Player) {
   }
 
   [a, b, c] = landmarks
+
+  // If there's a way, the first landmark is such a square.
   if has_way(board, player) {
     reaches_itself(board, player, a)
     reaches_back(board, player, a, b)
     reaches_back(board, player, a, c)
   }
 
+  // If there's such a square, a way goes out to it and back along another landmark's trail.
   prove every other: Square, junction: Square {
     if could_reach(board, player, a, junction) and could_reach(board, player, other, junction) {
       could_reach(board, player, a, other)
@@ -115,7 +118,5 @@ pub proof fn way_lasts(before: Board, after: Board, player: Player) {
 
   prove every trail: Trail, from: Square, to: Square {
     if leads(before, player, trail, from, to) { could_reach(after, player, from, to) }
-  } by {
-    prove leads(after, player, trail, from, to)
   }
 }
