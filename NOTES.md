@@ -22,6 +22,8 @@ The brief leaves these open. Each has the answer that the program follows today.
 5. Nobody draws on a square that's taken, or that has ever been covered.
 6. Nobody folds more often than they're allowed, the computer included.
 7. Both players always have a way left to link their landmarks, so every game ends with a winner.
+8. A street is shared only if the rival can't do without it. A fold is refused only if its maker has
+   none left, its flap is more than half of the sheet, or it would leave a player without a way.
 
 ## Other rules
 - X moves first. O's landmarks are X's turned half way around the map. A player's own landmarks are

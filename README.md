@@ -65,14 +65,34 @@ is a step through a fold.
 - A street can be drawn on any square that's blank and not buried, and on no other. It changes only
   that square.
 - Each player starts with three folds, each fold costs its maker one, and none is made without one.
+- Nobody is ever cut off. After every move, both players have a way to link their landmarks, over
+  their streets and the open squares.
+- A street is its maker's alone, unless that would cut the rival off. Only then is it shared.
+- A fold is refused only if its maker has none left, its flap is more than half of the sheet, or it
+  would cut a player off. The reason that the rules give for a refusal is true.
+- A move that links both players wins for its maker.
+- There are no draws. Every move uses up a square or a fold, and until somebody has won there's a
+  square to draw on.
+- Making a move and checking for a winner never panic or hang.
+- A town's landmarks are at least 6 steps from their owner's others, and at least 3 from the rival's.
 
-These rest on short definitions of "share an edge", "face to face" and "connect", which are checked
-by examples.
+These rest on short definitions of "steps", "share an edge", "face to face", "connect", "open", a
+sheet's width and "a way" (src/way.stet), which are checked by examples and against plain models. The
+proofs stop at the position and the route that the printing code is given, and say nothing of text.
+
+## What's checked as it runs
+A game panics at its start if its town has two landmarks on one square, or one that's walled in. That
+no town does is tested, by starting a game in all 1,304 that keep the distances above.
 
 ## What's only tested
-- The count of streets that a player needs, against a plain model. That count decides when a street
-  is shared and when a fold is refused, so "nobody can be cut off" and "every game has a winner" are
-  tested, by random games, and not proved.
-- Who wins when one move links both players.
+- Both maps, the list of joins and `layers`, square by square against a plain model of paper, on
+  random boards with up to six folds.
+- The printed route. A referee follows random and computer games from their printed text alone, on
+  that model, and checks each move, each flat map and each step of the route.
+- The number in "X needs 5 streets", against a plain model, and that it's 0 just when X is linked.
+  The computer relies on it, but no rule does.
+- That the route is a shortest one, by a few examples.
 - The computer's search. Its moves go through the same rules as a person's.
-- The towns, reading commands, the turn loop, and all printed text, including the maps and the route.
+- `undo`, also when it's repeated or the computer moved first, against a game of just the moves that
+  still stand.
+- That every number gives a town, reading commands, the turn loop and the other messages.
