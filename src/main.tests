@@ -3,6 +3,7 @@
 import random
 import server/scenarios { run_command }
 import ./command { move_text }
+import ./examples { seen_at }
 import ./game { all_moves }
 import ./referee { expect_fair_game }
 
@@ -62,6 +63,16 @@ test "a shared street is pointed out" with scenarios {
   with_program(() => {
     expect transcript("a6, h1, a8, g1, b7")
       .contains("X draws b7. O can't do without it, so it's shared.")
+  })
+}
+
+test "a link between shared streets isn't drawn as X's" with scenarios {
+  with_program(() => {
+    // O's streets run down column h, from the landmark at h4 over three shared streets to h8.
+    typed = "fold right 4, fold right 1, h5, g5, g2, h8, g4, h2, h6, g1, h7"
+    lines = last_screen(transcript(typed, town: 34)).lines()
+    expect lines[8..17].map(line => seen_at(line, 32, 1)).join("") == "O║+│+│+║o"
+    expect seen_at(lines[10], 28, 5) == "+───+"
   })
 }
 
