@@ -54,14 +54,20 @@ fn cell(board: Board, square: Square, left: Str = " ", right: Str = " ") -> Text
 }
 
 // What's drawn between two neighbors on the flat sheet.
-table Border | beside: Str | below: Str | is_street: Bool {
-  plain      | " "         | "   "      | false
-  crease     | "┊"         | "┈┈┈"      | false
-  x_street   | "━"         | " ┃ "      | true
-  o_street   | "═"         | " ║ "      | true
+table Border | beside: Str | below: Str | links_x: Bool | links_o: Bool {
+  plain      | " "         | "   "      | false         | false
+  crease     | "┊"         | "┈┈┈"      | false         | false
+  x_street   | "━"         | " ┃ "      | true          | false
+  o_street   | "═"         | " ║ "      | false         | true
 }
 
+fn Border.is_street(self) -> Bool { @links_x or @links_o }
+
 fn border(board: Board, a: Square, b: Square) -> Border {
+  // A border shows each player just the links that they can use.
+  claim result.links_x == board.connects(:x, a, b)
+  claim result.links_o == board.connects(:o, a, b)
+
   if board.connects(:x, a, b) { return :x_street }
   if board.connects(:o, a, b) { return :o_street }
   if board.sheet.places[a].spot == board.sheet.places[b].spot { :crease } else { :plain }
@@ -81,7 +87,7 @@ fn flat_map(board: Board) -> List<Text> {
       square = square_at(column, row)
       right = if column + 1 < side { border(board, square, square + 1) } else { Border.plain }
       below = if row + 1 < side { border(board, square, square + side) } else { Border.plain }
-      to_right = if right.is_street { right.beside } else { " " }
+      to_right = if right.is_street() { right.beside } else { " " }
       squares.add("{cell(board, square, from_left, to_right)}{right.beside}")
       under.add(
         "{below.below}{if right is :crease and row + 1 < side { right.beside } else { " " }}"

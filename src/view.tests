@@ -127,18 +127,21 @@ test "the flat map shows every square, street and crease where it is" (seed: u64
       expect (sides == "░░") == is_buried
       expect (sides == "[]") == (scene.marks[at] is "X" | "O" and not is_buried)
 
-      expect seen_at(line, x + 2, 1) == scene.between(at, at + 1, ["━", "═", "┊"])
-      expect seen_at(under, x, 1) == scene.between(at, at + 8, ["┃", "║", "┈"])
+      expect seen_at(line, x + 2, 1) == scene.between(at, at + 1, ["━", "═", "─", "┊"])
+      expect seen_at(under, x, 1) == scene.between(at, at + 8, ["┃", "║", "│", "┈"])
     }
   }
 }
 
-fn Scene.between(self, a: Int, b: Int, strokes: [Str; 3]) -> Text {
-  [x_street, o_street, crease] = strokes
+fn Scene.between(self, a: Int, b: Int, strokes: [Str; 4]) -> Text {
+  [x_alone, o_alone, both, crease] = strokes
   if b >= 64 or not are_neighbors(a, b) { return " " }
-  if @has_streets_on("X", a, b) { return x_street }
-  if @has_streets_on("O", a, b) { return o_street }
-  if @paper.pile_with(a).has(b) { crease } else { " " }
+  match (@has_streets_on("X", a, b), @has_streets_on("O", a, b)) {
+    (true, true) => both
+    (true, false) => x_alone
+    (false, true) => o_alone
+    (false, false) => if @paper.pile_with(a).has(b) { crease } else { " " }
+  }
 }
 
 // A spot on the table is named after the square at the bottom of its pile.
