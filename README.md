@@ -50,9 +50,9 @@ X joins: a4~h4
 X wins: [h2]-h3-h4~[a4]~h4-g4-f4-f5-f6-[f7]
 ```
 
-`[X]` is a landmark, `x` a street, `+` a shared street, `·` open and `░` buried. On the folded sheet,
-`o/x` is a pile with an `o` on top of an `x`, and the top square is named below it. In a route, `~`
-is a step through a fold.
+`[X]` is a landmark, `x` a street, `+` a shared street, `·` open and `░` buried. A link is `━` if it's
+X's, `═` if it's O's and `─` if both can use it. On the folded sheet, `o/x` is a pile with an `o` on
+top of an `x`, and the top square is named below it. In a route, `~` is a step through a fold.
 
 ## What's proved
 - Every square is in the folded sheet exactly once, and the paper never tears.

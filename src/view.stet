@@ -10,6 +10,7 @@ const map_width = 3 + 4 * side
 
 pub const key = """
   [X] landmark   x street   + shared street   · open   ░ buried   ┊ ┈ crease
+  ━ a link of X's   ═ a link of O's   ─ a link that both can use
   x/o on the folded sheet is a pile: x lies on o, and its square is named below.
   """
 
@@ -54,11 +55,12 @@ fn cell(board: Board, square: Square, left: Str = " ", right: Str = " ") -> Text
 }
 
 // What's drawn between two neighbors on the flat sheet.
-table Border | beside: Str | below: Str | links_x: Bool | links_o: Bool {
-  plain      | " "         | "   "      | false         | false
-  crease     | "┊"         | "┈┈┈"      | false         | false
-  x_street   | "━"         | " ┃ "      | true          | false
-  o_street   | "═"         | " ║ "      | false         | true
+table Border    | beside: Str | below: Str | links_x: Bool | links_o: Bool {
+  plain         | " "         | "   "      | false         | false
+  crease        | "┊"         | "┈┈┈"      | false         | false
+  x_street      | "━"         | " ┃ "      | true          | false
+  o_street      | "═"         | " ║ "      | false         | true
+  shared_street | "─"         | " │ "      | true          | true
 }
 
 fn Border.is_street(self) -> Bool { @links_x or @links_o }
@@ -68,9 +70,13 @@ fn border(board: Board, a: Square, b: Square) -> Border {
   claim result.links_x == board.connects(:x, a, b)
   claim result.links_o == board.connects(:o, a, b)
 
-  if board.connects(:x, a, b) { return :x_street }
-  if board.connects(:o, a, b) { return :o_street }
-  if board.sheet.places[a].spot == board.sheet.places[b].spot { :crease } else { :plain }
+  match (board.connects(:x, a, b), board.connects(:o, a, b)) {
+    (true, true) => :shared_street
+    (true, false) => :x_street
+    (false, true) => :o_street
+    (false, false) if board.sheet.places[a].spot == board.sheet.places[b].spot => :crease
+    (false, false) => :plain
+  }
 }
 
 fn heading(first: Line, last: Line) -> Text {
