@@ -33,6 +33,12 @@ pub type Game {
 pub fn Game.new(town: Town) -> Game {
   claim result.turn == :x and every player: Player { result.folds_left(player) == 3 }
 
+  // A game starts in the town that it's given, on a flat sheet with nothing but the landmarks.
+  claim result.board.town == town and every square: Square {
+    is_landmark = town.landmarks(:x).has(square) or town.landmarks(:o).has(square)
+    result.board.sheet.places[square].spot == square and result.board.is_open(square) != is_landmark
+  }
+
   board = Board.new(town)
   contacts = Contacts.of(board.sheet)
   needs = needs_of(board, contacts) catch _ { panic("a town's landmarks aren't walled in") }
