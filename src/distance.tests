@@ -1,10 +1,7 @@
 import random
-import ./board { Ink }
-import ./examples { corner_board, fold }
+import ./examples { corner_board, fold, scribbled_board }
 import ./grid { all_squares, share_an_edge }
 import ./route { find_route }
-import ./sheet { Edge }
-import ./town { Town }
 
 fn needed(board: Board, player: Player) -> Size? {
   streets_needed(board, Contacts.of(board.sheet), player)
@@ -29,25 +26,6 @@ test "a fold can shorten a way, open one or bury one" {
   expect needed(corner_board().folded(fold(:left, 4)), :x) == 5
   expect needed(corner_board(o: "g1 h2").folded(fold(:left, 4)), :x) == 5
   expect needed(corner_board().folded(fold(:left, 4)).folded(fold(:top, 4)), :x) is none
-}
-
-// A board with up to three folds, which may be anything from empty to full.
-fn scribbled_board(edit rng: random.Rng) -> Board {
-  var board = Board.new(Town.numbered(rng.next()))
-  inks: List<Ink> = [:street(:x), :street(:x), :street(:x), :street(:o), :shared_street]
-  for _ in 0..rng.below(80) {
-    square = rng.below(square_count)
-    if board.is_open(square) {
-      board = board.with_street(square, inks[rng.below(inks.size)])
-    }
-  }
-
-  for _ in 0..rng.below(4) {
-    next = fold(Edge.all[rng.below(4)], 1 + rng.below(4))
-    if board.sheet.outline.allows(next) { board = board.folded(next) }
-  }
-
-  board
 }
 
 // The model grows the cheapest network for each set of landmarks and one more square, by joining

@@ -1,8 +1,9 @@
-// Helpers that let tests write boards with the names of squares.
-import ./board { Board }
+// Helpers that let tests write boards with the names of squares, or make them at random.
+import random
+import ./board { Board, Ink }
 import ./command { parse_move }
 import ./game { Game, Move }
-import ./grid { Square, parse_square }
+import ./grid { Square, parse_square, square_count }
 import ./sheet { Edge, FlapWidth, Fold }
 import ./town { Player, Town }
 
@@ -28,6 +29,25 @@ pub fn corner_board(x: Str = "", o: Str = "") -> Board {
 }
 
 pub fn fold(edge: Edge, width: FlapWidth) -> Fold { Fold { edge, width } }
+
+// A board with up to three folds, which may be anything from empty to full.
+pub fn scribbled_board(edit rng: random.Rng) -> Board {
+  var board = Board.new(Town.numbered(rng.next()))
+  inks: List<Ink> = [:street(:x), :street(:x), :street(:x), :street(:o), :shared_street]
+  for _ in 0..rng.below(80) {
+    square = rng.below(square_count)
+    if board.is_open(square) {
+      board = board.with_street(square, inks[rng.below(inks.size)])
+    }
+  }
+
+  for _ in 0..rng.below(4) {
+    next = fold(Edge.all[rng.below(4)], 1 + rng.below(4))
+    if board.sheet.outline.allows(next) { board = board.folded(next) }
+  }
+
+  board
+}
 
 pub fn move(text: Str) -> Move { parse_move(text.words().list()) else panic("not a move") }
 

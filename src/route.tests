@@ -1,4 +1,5 @@
-import ./examples { corner_board, fold, with_streets }
+import random
+import ./examples { corner_board, fold, scribbled_board, with_streets }
 import ./grid { square_name }
 
 fn route_text(board: Board, player: Player) -> Text? {
@@ -29,4 +30,39 @@ test "a route crosses a fold, and runs on under the flap" {
 test "a route can be finished on a flap" {
   board = with_streets(corner_board().folded(fold(:left, 4)), :x, "b1 c1 d1 d2 d3")
   expect route_text(board, :x) == "h1 a1 b1 c1 d1 d2 d3 d4"
+}
+
+// The fewest squares on a walk past all three landmarks. The model follows every walk from every
+// landmark a step at a time, and keeps where it ends and which landmarks it has passed.
+fn model_size(board: Board, player: Player) -> Int? {
+  landmarks = board.town.landmarks(player)
+  var ends = landmarks.map(start => (start, landmarks.map(landmark => landmark == start)))
+  var seen = Set.of(ends), size = 1
+  while not ends.is_empty() {
+    var next = List<(Square, List<Bool>)>()
+    for (from, passed) in ends {
+      if not passed.has(false) { return size }
+      for to in all_squares.filter(other => board.connects(player, from, other)) {
+        end = (to, List.filled_by(3, at => passed[at] or landmarks[at] == to))
+        if seen.has(end) { continue }
+        seen.add(end)
+        next.push(end)
+      }
+    }
+
+    ends = next
+    size += 1
+  }
+
+  none
+}
+
+test "no walk past the three landmarks is shorter than the route" (seed: u64) {
+  var rng = random.new(seed)
+  for _ in 0..10 {
+    board = scribbled_board(edit rng)
+    for player in Player.all {
+      expect find_route(board, player).map(route => Int(route.size)) == model_size(board, player)
+    }
+  }
 }
