@@ -33,6 +33,37 @@ test "it stops a win that's one street away" {
   expect not can_win_at_once(game.after(choose_move(game, 2, each(0, 1))))
 }
 
+// How a move turns out for its maker, from worst to best. It goes by the rules' own verdict, and
+// not by the counts of streets that the search uses.
+type Outlook = lost | lost_next_turn | still_open | won
+
+fn outlook(game: Game, move: Move) -> Outlook? {
+  next = game.after(move) catch _ { return none }
+  if next.victory() is some(victory) {
+    return if victory.winner == game.turn { :won } else { :lost }
+  }
+
+  if can_win_at_once(next) { :lost_next_turn } else { :still_open }
+}
+
+test "late in a game, it misses no win and allows none that it could stop" (seed: u64) {
+  // The easy level's games end soon, with folds in hand and many moves to choose from.
+  var rng = random.new(seed), games: List<Game> = [], game = Game.new(Town.numbered(seed))
+  while game.victory() is none {
+    games.push(game)
+    game = game.after(choose_move(game, 1, rng.next()))
+  }
+
+  for position in games.last_items(4) {
+    best = all_moves.filter_map(move => outlook(position, move)).max_by(seen => Int(seen))
+    expect outlook(position, choose_move(position, 2 + rng.below(3), seed)) == best
+
+    // Looking one turn ahead, it can't see the rival's reply.
+    glance = outlook(position, choose_move(position, 1, seed))
+    expect glance != :lost and (glance == :won) == (best == :won)
+  }
+}
+
 // The same search as `score_after`, with nothing pruned.
 fn plain_score(game: Game, choice: Choice, turns: Int) -> Int {
   if choice.ends_game {
