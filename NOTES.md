@@ -11,6 +11,14 @@ The brief leaves these open. Each has the answer that the program follows today.
    sides. A street that's drawn on a flap joins its owner's street directly beneath it.
 3. **Is a covered square open again if a later fold turns it to the top?** No. The brief says "no
    longer", so it stays buried.
+4. **May the computer miss a forced win or loss that's within its depth?** Yes, rarely, even at the
+   hard level, since it follows up only 10 moves after its first turn. Trying all would be slower.
+5. **Should `fold left 5` be told that it's more than half?** Today a width above 4 isn't read as a
+   move at all, so it gets the general "Type a square such as c4…".
+6. **Should the program warn of a move that loses at once?** It doesn't. `try` shows "X needs 0
+   streets" and names no winner, the list of allowed folds includes losing ones, and `help` doesn't
+   mention them.
+7. **Should `show` repeat the list of allowed folds?** It prints just the maps and the counts.
 
 ## Rules that must always hold
 1. Every square of the map is in the folded sheet exactly once.
@@ -40,4 +48,4 @@ The brief leaves these open. Each has the answer that the program follows today.
   move for its first turn, and follows up the 10 most promising after that. In the same town, the
   same moves get the same replies.
 - The program exits with 0 after a win, `quit` or the end of its input, and with 2 for a wrong
-  option or input that can't be read.
+  option or input that can't be read. It exits with 101 if its output can't be written.

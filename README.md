@@ -75,10 +75,13 @@ top of an `x`, and the top square is named below it. In a route, `~` is a step t
   square to draw on.
 - Making a move and checking for a winner never panic or hang.
 - A town's landmarks are at least 6 steps from their owner's others, and at least 3 from the rival's.
+  A game starts on a flat sheet, with just those landmarks on it.
+- The kind of line that's chosen between two squares says just who can use that link: X, O, both or
+  neither. Its look and its place on the map are only tested.
 
 These rest on short definitions of "steps", "share an edge", "face to face", "connect", "open", a
-sheet's width and "a way" (src/way.stet), which are checked by examples and against plain models. The
-proofs stop at the position and the route that the printing code is given, and say nothing of text.
+sheet's width and "a way" (src/way.stet), which are checked by examples and against plain models. No
+proof covers the printed text, or the loop that takes turns and asks after each one who has won.
 
 ## What's checked as it runs
 A game panics at its start if its town has two landmarks on one square, or one that's walled in. That
@@ -91,8 +94,10 @@ no town does is tested, by starting a game in all 1,304 that keep the distances 
   that model, and checks each move, each flat map and each step of the route.
 - The number in "X needs 5 streets", against a plain model, and that it's 0 just when X is linked.
   The computer relies on it, but no rule does.
-- That the route is a shortest one, by a few examples.
-- The computer's search. Its moves go through the same rules as a person's.
+- That the route is a shortest one, against a search of every walk on random boards.
+- The computer's search: that it takes a win that's one move away and, above the easy level, stops the
+  rival's if it can. It can miss a win or a loss that's further off. Its moves go through the same
+  rules as a person's.
 - `undo`, also when it's repeated or the computer moved first, against a game of just the moves that
   still stand.
 - That every number gives a town, reading commands, the turn loop and the other messages.
