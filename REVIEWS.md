@@ -1,0 +1,53 @@
+# Reviews
+
+## 2027-01-08: an independent review
+One bug was found, in the flat map, and fixed. None was found in the rules.
+
+### What was tried
+- 2,000 random games with refusals and undos, and 280 between computers, through the built program.
+  A separate model of the rules agreed with every square of both maps, every join, count of streets,
+  list of folds, refusal and winner, and found each route to be continuous and a shortest one.
+- 90 games each at the hard level and at a hint's depth, against a full search for forced wins in
+  two moves. The hard level's slowest move took 3 s.
+- Odd options and lines, CR LF, a byte-order mark, a 40 MB line, 10,000 undos, the program piped into
+  itself, closed input and output, a full disk, and Ctrl-C and Ctrl-D at a terminal.
+- `stet test --for 5m`, and the guards that `stet review --guards` lists. None failed.
+
+### The bug
+`--town 67 -x medium -o hard` ends with O's win over the shared streets b8 and c8. The link between
+them is both players', but it was drawn with X's line, so O's route looked broken. That happened in
+71 of O's 112 wins in 200 games between medium computers. Such a link now has a line of its own.
+
+### For the owner to decide
+The numbers are those of the questions in NOTES.md. Moves are typed with `-o human`.
+
+1. **A winning fold can be refused.** In town 912, after `a4, h3, f1, h2, fold right 4`, O's
+   `fold bottom 3` would link O's landmarks, and is refused since it would cut X off. A fold like that
+   was there to be tried in 129 of those 200 games, and 177 had a shared street, so both rules shape
+   most games. The alternative is to allow a fold that wins at once.
+2. **A flap can be drawn on.** In town 1, `fold left 4, a1` is accepted, though a1 is face down. The
+   alternative is paper with ink on one side, where only squares that face up are open.
+3. **A buried square stays shut when it's on top again.** In town 12, after
+   `fold top 1, b4, fold left 1, c4, fold bottom 1`, b8 is on top and is refused. It's marked `░`, so
+   the map doesn't mislead. The alternative is to open it again.
+4. **The hard level missed a forced result in 3 of 90 games.** With `-x medium -o hard` in town 67, it
+   draws b4 on turn 28, where `fold left 2` wins in two moves, and wins later. In towns 55 and 73,
+   turns 32 and 34 let X win in two moves, where e1 and h8 wouldn't have. The alternative is to
+   follow up every move when a player is nearly linked, which takes longer.
+5. **`fold left 5` isn't told why it's refused,** though `fold left 4` on a narrower sheet is.
+6. **A move can lose at once, with no warning.** In town 34, after
+   `fold right 4, fold right 1, h5, g5, g2, h8, g4, h2, h6, g1, h7`, O's `g3` is shared and wins for X.
+   The alternative is for `try` to name the winner, and for `help` to give the rule.
+7. **`show` doesn't repeat the allowed folds.** They're printed once, at the start of the turn.
+
+### What the claims permit
+- `Game.new` could have started on any board, even one with two landmarks on a square. It now claims
+  a flat, empty sheet in the town that it's given.
+- `find_route` may return any route, however long, and no claim covers the computer's choice. Each
+  now has a test on generated positions.
+- `streets_needed` may return any number for a player who has a way, even 0. That would mislead the
+  players and the computer, but couldn't change who wins. It's tested against a model, and a proof
+  that it equals that model is still open.
+- `Town.numbered` isn't proved to end. It ended for each of 825,643 numbers.
+- `stet prove` assumes that `Board.folded` returns where a claim calls it. That's no gap, since the
+  move makes the same call and is proved to return.
