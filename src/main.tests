@@ -32,13 +32,16 @@ test "a game ends with the winner's route, and reads no further" with scenarios 
   })
 }
 
-test "people who type at random get a fair game, and a true route" (town: u64) with scenarios {
-  // Every square is tried, so the game has to end. Most folds are refused, so they're tried often.
-  var moves = copy all_moves, rng = random.new(town)
+// Every square is tried, so the game has to end. Most folds are refused, so they're tried often.
+fn random_moves(seed: u64) -> List<Text> {
+  var moves = copy all_moves, rng = random.new(seed)
   for _ in 0..rng.below(16) { moves.append(all_moves.filter(move => move is :fold(_))) }
   rng.shuffle(edit moves)
-  typed = moves.map(move => move_text(move)).join(", ")
-  with_program(() => expect_fair_game(transcript(typed, town: town)))
+  moves.map(move => move_text(move))
+}
+
+test "people who type at random get a fair game, and a true route" (town: u64) with scenarios {
+  with_program(() => expect_fair_game(transcript(random_moves(town).join(", "), town: town)))
 }
 
 test "computers play a fair game, which ends with a true route" (town: u64) with scenarios {
@@ -177,6 +180,46 @@ test "a preview says that a fold would lose, and it's still listed and allowed" 
     expect foretold(moves, "fold bottom 3", 5) == ["O would win: {route}"]
     expect last_answer("{moves}, try fold bottom 3, fold bottom 3", 5)
       .ends_with("\nO wins: {route}\n")
+  })
+}
+
+// Expects that a preview said just what was printed when the move was then made.
+fn expect_true_preview(preview: Str, made: Str) {
+  lines = made.lines()
+  if lines.size == 1 {
+    expect preview == made  // The move was refused.
+    return
+  }
+
+  // The first line reports the move. The last is the winner's, or else the next player's folds.
+  var expected = lines[1..lines.size - 1].map(line => "{line}")
+  (winner, route) = lines[lines.size - 1].cut_text(" wins: ")
+  if route is not none {
+    counts = preview.lines()[expected.size]
+    expect counts.starts_with("X needs ") and counts.contains("{winner} needs 0 streets")
+    expected.push(counts)
+  }
+
+  if lines[0].words().list() is [mover, "draws", name, .., "shared."] {
+    rival = if mover == "X" { "O" } else { "X" }
+    expected.push("{name[..2]} would be shared, since {rival} can't do without it.")
+  }
+
+  if route is some(squares) { expected.push("{winner} would win: {squares}") }
+  expect preview == "{expected.join("\n")}\nThat was only a preview.\n"
+}
+
+test "through a whole game, a preview says what its move then does, and changes nothing" (town: u64)
+    with scenarios {
+  moves = random_moves(town)
+  with_program(() => {
+    plain = answers(moves.join(", "), town)[1..]
+    with_previews = answers(moves.map(move => "try {move}, {move}").join(", "), town)[1..]
+    expect with_previews.size == 2 * plain.size
+    for at, made in plain {
+      expect_true_preview(with_previews[2 * at], made)
+      expect with_previews[2 * at + 1] == made
+    }
   })
 }
 
