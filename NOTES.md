@@ -5,9 +5,6 @@ The brief leaves these open. Each has the answer that the program follows today.
 
 5. **Should `fold left 5` be told that it's more than half?** Today a width above 4 isn't read as a
    move at all, so it gets the general "Type a square such as c4…".
-6. **Should the program warn of a move that loses at once?** It doesn't. `try` shows "X needs 0
-   streets" and names no winner, the list of allowed folds includes losing ones, and `help` doesn't
-   mention them.
 7. **Should `show` repeat the list of allowed folds?** It prints just the maps and the counts.
 
 ## Rules that must always hold
@@ -35,6 +32,8 @@ The brief leaves these open. Each has the answer that the program follows today.
   rival's loses.
 - A flap can be drawn on, though it's face down. A street that's drawn there joins its owner's street
   directly beneath it.
+- A losing move is allowed with no question asked, and the list of allowed folds doesn't mark it.
+  Only `try` warns of it.
 - Streets that only lie side by side on the folded sheet, as at a flap's loose edge, don't connect.
 - A fold is counted from the edge of the sheet as it now lies. Any grid line can be creased, and the
   smaller side is the one that moves.

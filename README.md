@@ -19,7 +19,7 @@ Link your three landmarks first. On each turn, draw one street or spend one of y
 |-|-|
 | `c4` or `draw c4` | draw a street |
 | `fold left 2` | fold 2 columns over from the left, or from the `right`, `top` or `bottom` |
-| `try fold left 4` | see what a move would do |
+| `try fold left 4` | see what a move would do, and whether it would be shared or end the game |
 | `layers` | print every layer of the folded sheet |
 | `hint`, `undo`, `show`, `help`, `quit` | |
 

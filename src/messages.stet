@@ -1,7 +1,9 @@
 // What the program says to the players.
+import ./board { Board }
 import ./command { move_text }
-import ./game { Game, Move, Refusal, all_moves, folds_each }
+import ./game { Game, Move, Refusal, Victory, all_moves, folds_each }
 import ./grid { square_name }
+import ./route { is_route }
 import ./town { Player }
 import ./view
 
@@ -81,6 +83,27 @@ pub fn report(game: Game, move: Move) -> Text {
       "{mover} folds {lines} over from the {fold.edge.name}."
     }
   }
+}
+
+// Ends a preview, with what the move that led to this game would do.
+pub fn forecast(game: Game, move: Move) -> Text {
+  var lines = List<Text>()
+  if move is :draw(square) and game.board.ink[square] is :shared_street {
+    lines.push(
+      "{square_name(square)} would be shared, since {game.turn.title} can't do without it."
+    )
+  }
+
+  if game.victory() is some(victory) { lines.push(win(game.board, victory, "would win")) }
+  lines.push("That was only a preview.")
+  lines.join("\n")
+}
+
+// This is the only place that names a winner, whether of the game or in a preview.
+pub fn win(board: Board, victory: Victory, verb: Str) -> Text {
+  proved require is_route(board, victory.winner, victory.route)
+
+  "{victory.winner.title} {verb}: {view.route_text(board, victory.route)}"
 }
 
 pub fn refusal(reason: Refusal) -> Text {

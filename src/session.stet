@@ -107,13 +107,12 @@ fn show(game: Game) {
 fn preview(game: Game, move: Move) {
   next = game.after(move) catch reason { return Console.print(messages.refusal(reason)) }
   show(next)
-  Console.print("That was only a preview.")
+  Console.print(messages.forecast(next, move))
 }
 
-// This is the only place that declares a win.
 fn announce(board: Board, victory: Victory) {
   proved require is_route(board, victory.winner, victory.route)
 
   Console.print("\n{view.maps(board)}")
-  Console.print("{victory.winner.title} wins: {view.route_text(board, victory.route)}")
+  Console.print(messages.win(board, victory, "wins"))
 }
