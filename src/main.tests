@@ -95,6 +95,17 @@ test "show, help and quit" with scenarios {
   })
 }
 
+test "help's rules end with who wins, and what ~ means" with scenarios {
+  last_rules = """
+    - Nobody can be cut off. A street that would do that is shared by both players,
+      and a fold that would do it is refused, even one that would win.
+    - A move that links both players wins for whoever made it. A move that links
+      only your rival loses.
+    - In a join or a route, ~ is a step through a fold, as in a4~h4.
+    """
+  with_program(() => expect last_answer("help").contains("squares' names.\n{last_rules}\n\nc4 "))
+}
+
 test "the game stops at the end of the input, in a random town if none is given" with scenarios {
   with_program(() => expect run_command("").stdout.ends_with("The game is unfinished.\n"))
 }
