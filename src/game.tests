@@ -1,6 +1,8 @@
 import random
 import ./examples { inland_town, move, played, square }
 import ./grid { all_squares, steps_between }
+import ./messages
+import ./view
 
 // `Town.numbered` is proved to keep these distances, so this covers every town that can be played.
 test "every town with its landmarks spread out starts with a way for both, and no winner" {
@@ -127,6 +129,49 @@ test "a random game keeps a way open for both players, and ends with a winner" (
       expect game.streets_needed(player) == fresh
     }
   }
+}
+
+fn expect_in_help(words: Str) {
+  expect messages.help().words().list().join(" ").contains(words)
+}
+
+fn is_linked(board: Board, player: Player) -> Bool { find_route(board, player) is not none }
+
+// Expects that `help` has told the player what comes of this move, if it would link anybody.
+fn expect_ending_as_help_says(game: Game, move: Move) {
+  (mover, rival) = (game.turn, game.turn.rival())
+  next = game.after(move) catch reason {
+    if reason is :cuts_off(_)
+        and move is :fold(fold)
+        and is_linked(game.board.folded(fold), mover) {
+      expect_in_help("is refused, even one that would win.")
+    }
+
+    return
+  }
+
+  (winner, rule) = match (is_linked(next.board, mover), is_linked(next.board, rival)) {
+    (false, false) => return
+    (true, false) => (mover, "Link your three landmarks before your rival does.")
+    (true, true) => (mover, "A move that links both players wins for whoever made it.")
+    (false, true) => (rival, "A move that links only your rival loses.")
+  }
+
+  expect_in_help(rule)
+  victory = next.victory() else panic("somebody is linked")
+  expect victory.winner == winner
+  if view.route_text(next.board, victory.route).has('~') { expect_in_help("~ is a step") }
+}
+
+test "however a random game could end on its last turn, help has said so" (seed: u64) {
+  var rng = random.new(seed), game = Game.new(Town.numbered(seed))
+  loop {
+    next = random_turn(game, edit rng)
+    if next.victory() is not none { break }
+    game = next
+  }
+
+  for move in all_moves { expect_ending_as_help_says(game, move) }
 }
 
 fn expect_fair_answer(game: Game, move: Move) {
