@@ -28,8 +28,6 @@ The brief leaves these open. Each has the answer that the program follows today.
 - X moves first. O's landmarks are X's turned half way around the map. A player's own landmarks are
   at least 6 steps apart, and at least 3 from the rival's.
 - A player can't pass.
-- If one move links both players' landmarks, whoever made it wins. A move that links only the
-  rival's loses.
 - A flap can be drawn on, though it's face down. A street that's drawn there joins its owner's street
   directly beneath it.
 - A losing move is allowed with no question asked, and the list of allowed folds doesn't mark it.

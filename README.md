@@ -13,7 +13,9 @@ Link your three landmarks first. On each turn, draw one street or spend one of y
 - A fold turns over up to half of the sheet. What it covers is buried for good. The paper is thin, so
   you can still draw on the flap, by its squares' names.
 - Nobody can be cut off. A street that would do that is shared by both players, and a fold that
-  would do it is refused. So there are no draws.
+  would do it is refused, even one that would win. So there are no draws.
+- A move that links both players wins for whoever made it. A move that links only your rival loses.
+- In a join or a route, `~` is a step through a fold, as in `a4~h4`.
 
 | Type | To |
 |-|-|
@@ -52,7 +54,7 @@ X wins: [h2]-h3-h4~[a4]~h4-g4-f4-f5-f6-[f7]
 
 `[X]` is a landmark, `x` a street, `+` a shared street, `·` open and `░` buried. A link is `━` if it's
 X's, `═` if it's O's and `─` if both can use it. On the folded sheet, `o/x` is a pile with an `o` on
-top of an `x`, and the top square is named below it. In a route, `~` is a step through a fold.
+top of an `x`, and the top square is named below it.
 
 ## What's proved
 - Every square is in the folded sheet exactly once, and the paper never tears.

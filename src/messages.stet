@@ -26,7 +26,10 @@ pub fn help() -> Text {
     - A fold turns over up to half of the sheet. What it covers is buried for good.
       The paper is thin, so you can still draw on the flap, by its squares' names.
     - Nobody can be cut off. A street that would do that is shared by both players,
-      and a fold that would do it is refused.
+      and a fold that would do it is refused, even one that would win.
+    - A move that links both players wins for whoever made it. A move that links
+      only your rival loses.
+    - In a join or a route, ~ is a step through a fold, as in a4~h4.
 
     c4            draw a street on c4
     fold left 2   fold 2 columns over from the left (or right, top, bottom)
