@@ -70,6 +70,28 @@ test "a player who has used three folds is offered none, and refused a fourth" w
   })
 }
 
+const too_wide = "A flap can't be more than half of the folded sheet.\n"
+
+test "a fold of more than 4 is told that it's too wide" with scenarios {
+  typed =
+    each("fold left 5", "try fold top 12", "fold right 99999999999999999999999", "fold bottom 8")
+  with_program(() => expect transcript(typed).contains("X to move:\n{too_wide}X to move:\n"))
+}
+
+test "a width of 0, a negative one or a word isn't understood" with scenarios {
+  width = each("0", "-5", "five", "-99999999999999999999999", "99999999999999999999999x", "++5")
+  with_program(() => expect last_answer("fold left {width}") == "{messages.not_understood}\n")
+}
+
+test "a player with no folds left is told that, even of a wide fold" with scenarios {
+  with_program(() => {
+    moves = "fold left 4, fold top 1, fold bottom 1, c4, fold bottom 1"
+    said = answers("{moves}, fold left 5, c5, fold left 5, try fold top 9", 23)
+    expect said[6] == too_wide and said[7].starts_with("O draws c5.")
+    expect said[8] == "You have no folds left.\n" and said[9] == said[8]
+  })
+}
+
 test "a shared street is pointed out" with scenarios {
   with_program(() => {
     expect transcript("a6, h1, a8, g1, b7")
