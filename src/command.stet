@@ -1,10 +1,21 @@
 // The words that players type.
 import ./game { Move }
-import ./grid { parse_square, square_name }
+import ./grid { parse_square, side, square_name }
 import ./sheet { Edge, FlapWidth, Fold }
 
 // Reads "c4", "draw c4" or "fold left 2".
 pub fn parse_move(words: [Str]) -> Move? {
+  // A fold of any width reaches the rules, so that they can say what's wrong with it. Past the
+  // width of the map, it doesn't matter by how much.
+  claim if words is ["fold", edge, digits] and digits.bytes.all(byte => byte.is_digit()) {
+    width = value_of_digits(digits, 10)
+    if width > 0 and Edge.from_name(edge) is some(named) {
+      result is some(:fold(fold))
+        and fold.edge == named
+        and min(fold.width, side) == min(width, side)
+    }
+  }
+
   match words {
     [name] | ["draw", name] => :draw(try parse_square(name))
     ["fold", edge, width] => {

@@ -6,6 +6,7 @@ import ./command { move_text }
 import ./examples { seen_at }
 import ./game { all_moves }
 import ./referee { expect_fair_game }
+import ./sheet { Edge }
 
 // Plays with a comma between the lines that are typed. Returns all that's printed.
 fn transcript(typed: Str, options: Str = "-o human", town: u64 = 1) -> Text {
@@ -76,6 +77,18 @@ test "a fold of more than 4 is told that it's too wide" with scenarios {
   typed =
     each("fold left 5", "try fold top 12", "fold right 99999999999999999999999", "fold bottom 8")
   with_program(() => expect transcript(typed).contains("X to move:\n{too_wide}X to move:\n"))
+}
+
+type Wide = Int where it > 4
+type Digit = Int where 0 <= it <= 9
+
+test "any width above 4 is too wide, and costs no turn" (edge: Edge, head: Wide, tail: List<Digit>)
+    with scenarios {
+  fold = "fold {edge.name} {each("", "+", "00")}{head}{tail.map(digit => "{digit}").join("")}"
+  with_program(() => {
+    said = answers("{fold}, try {fold}, h3")
+    expect said[1] == too_wide and said[2] == too_wide and said[3] == last_answer("h3")
+  })
 }
 
 test "a width of 0, a negative one or a word isn't understood" with scenarios {
