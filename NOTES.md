@@ -3,8 +3,6 @@
 ## Open questions about the spec
 The brief leaves these open. Each has the answer that the program follows today.
 
-5. **Should `fold left 5` be told that it's more than half?** Today a width above 4 isn't read as a
-   move at all, so it gets the general "Type a square such as c4…".
 7. **Should `show` repeat the list of allowed folds?** It prints just the maps and the counts.
 
 ## Rules that must always hold
@@ -35,6 +33,8 @@ The brief leaves these open. Each has the answer that the program follows today.
 - Streets that only lie side by side on the folded sheet, as at a flap's loose edge, don't connect.
 - A fold is counted from the edge of the sheet as it now lies. Any grid line can be creased, and the
   smaller side is the one that moves.
+- A fold that's wider than half, by however much, is told so, unless its maker has no folds left and
+  is told that instead. A width of 0, a negative one or a word isn't read as a fold at all.
 - A refused or unreadable line costs no turn. Capitals and extra spaces are ignored.
 - `undo` goes back to just before the last move that a person made, and can be repeated.
 - The computer looks 1, 3 or 6 turns ahead at its three levels, and 4 for a hint. It tries every

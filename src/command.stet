@@ -19,10 +19,15 @@ pub fn parse_move(words: [Str]) -> Move? {
   match words {
     [name] | ["draw", name] => :draw(try parse_square(name))
     ["fold", edge, width] => {
-      :fold(Fold { edge: try Edge.from_name(edge), width: try FlapWidth.of(try width.to_int()) })
+      :fold(Fold { edge: try Edge.from_name(edge), width: try parse_width(width) })
     }
     else => none
   }
+}
+
+// A number that's too large to hold is read as the largest width, which is just as much too wide.
+fn parse_width(word: Str) -> FlapWidth? {
+  FlapWidth.of(try word.trim_prefix("+").bytes.parse_size_clamped())
 }
 
 pub fn move_text(move: Move) -> Text {

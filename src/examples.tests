@@ -30,6 +30,9 @@ pub fn corner_board(x: Str = "", o: Str = "") -> Board {
 
 pub fn fold(edge: Edge, width: FlapWidth) -> Fold { Fold { edge, width } }
 
+// A width that a flat sheet allows. Generated folds use it, or most would be refused.
+pub type NarrowWidth = Int where 1 <= it <= 4
+
 // A board with up to three folds, which may be anything from empty to full.
 pub fn scribbled_board(edit rng: random.Rng) -> Board {
   var board = Board.new(Town.numbered(rng.next()))

@@ -5,7 +5,9 @@
 import ./grid { Line, Square, column_of, row_of, share_an_edge, side, square_at, square_count }
 
 pub type Edge = left | right | top | bottom
-pub type FlapWidth = Int where 1 <= it <= side / 2
+
+// A player may ask for any width. `Outline.allows` says whether the sheet can be folded by it.
+pub type FlapWidth = Size where it >= 1
 
 // Turns over this many columns or rows, counted from an edge of the sheet as it now lies.
 pub data Fold { edge: Edge, width: FlapWidth }

@@ -1,4 +1,4 @@
-import ./examples { square }
+import ./examples { NarrowWidth, square }
 import ./grid { all_squares, square_name }
 import ./paper { Paper }
 
@@ -37,9 +37,10 @@ test "a flap can't be wider than the rest" {
   expect outline.allows(Fold { edge: :top, width: 4 })
 }
 
-test "the sheet folds like a plain model of paper" (folds: List<Fold>) {
+test "the sheet folds like a plain model of paper" (folds: List<(Edge, NarrowWidth)>) {
   var sheet = Sheet.flat(), paper = Paper.flat()
-  for fold in folds {
+  for (edge, width) in folds {
+    fold = Fold { edge, width }
     expect sheet.outline.allows(fold) == paper.allows(fold)
     if not sheet.outline.allows(fold) { continue }
 

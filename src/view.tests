@@ -1,6 +1,6 @@
 import random
 import ./board { Ink }
-import ./examples { corner_board, fold, seen_at, square }
+import ./examples { NarrowWidth, corner_board, fold, seen_at, square }
 import ./paper { Paper, are_neighbors, letter_of, name_of }
 import ./sheet { Edge, Fold }
 import ./town { Town }
@@ -57,9 +57,10 @@ test "an upper layer is the mirror image of its part of the map" {
     .contains("Layer 2\n    c   d   e   f   g   h\n1  b1· a1X\n2  b2x a2·\n")
 }
 
-test "the layers name every square exactly once" (folds: List<Fold>) {
+test "the layers name every square exactly once" (folds: List<(Edge, NarrowWidth)>) {
   var board = corner_board()
-  for next in folds {
+  for (edge, width) in folds {
+    next = fold(edge, width)
     if board.sheet.outline.allows(next) { board = board.folded(next) }
   }
 
