@@ -169,6 +169,15 @@ test "the folds that are allowed are listed" with scenarios {
   })
 }
 
+test "show ends with the allowed folds, and a preview doesn't" with scenarios {
+  with_program(() => {
+    said = answers("show, try fold left 4, fold left 4, show")
+    expect said[1].ends_with("\nX can fold left 4, right 4, top 1, top 4, bottom 1, bottom 4.\n")
+    expect not said[2].contains(" can")
+    expect said[4].ends_with("has 3 folds.\nO can't fold now.\n")
+  })
+}
+
 test "a preview shows a move without making it" with scenarios {
   with_program(() => {
     printed = transcript("try fold left 4, try a4, e1")
