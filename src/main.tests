@@ -178,6 +178,20 @@ test "show ends with the allowed folds, and a preview doesn't" with scenarios {
   })
 }
 
+test "all through a game, show brings back all that began the turn" (town: u64) with scenarios {
+  var rng = random.new(town)
+  asides = ["help", "layers", "nonsense", "fold top 9", "try fold left 4", "try d4", "show"]
+  typed = random_moves(town).map(move => "{asides[rng.below(asides.size)]}, show, {move}")
+  with_program(() => {
+    said = answers(typed.join(", "), town)
+    var turn_start = last_screen(said[0])
+    for at in 1..said.size by 3 {
+      expect last_screen(said[at + 1]) == turn_start
+      if said[at + 2].contains("FLAT") { turn_start = last_screen(said[at + 2]) }
+    }
+  })
+}
+
 test "a preview shows a move without making it" with scenarios {
   with_program(() => {
     printed = transcript("try fold left 4, try a4, e1")
@@ -326,11 +340,10 @@ test "when the computer moved first, undo leaves its opening move" with scenario
   })
 }
 
-// The last maps that were printed, with the counts and whose turn it is. It leaves out the list of
-// folds, which `show` doesn't repeat.
+// The last maps that were printed, with the counts, the allowed folds and whose turn it is.
 fn position(printed: Str) -> Text {
   (screen, _) = last_screen(printed).cut_text(" to move:")
-  screen.lines().filter(line => not line.contains(" can")).join("\n")
+  screen
 }
 
 test "after any undos, previews and refusals, only the standing moves count" (town: u64)
