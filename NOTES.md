@@ -1,9 +1,7 @@
 # Notes
 
 ## Open questions about the spec
-The brief leaves these open. Each has the answer that the program follows today.
-
-7. **Should `show` repeat the list of allowed folds?** It prints just the maps and the counts.
+None.
 
 ## Rules that must always hold
 1. Every square of the map is in the folded sheet exactly once.

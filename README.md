@@ -23,7 +23,8 @@ Link your three landmarks first. On each turn, draw one street or spend one of y
 | `fold left 2` | fold 2 columns over from the left, or from the `right`, `top` or `bottom` |
 | `try fold left 4` | see what a move would do, and whether it would be shared or end the game |
 | `layers` | print every layer of the folded sheet |
-| `hint`, `undo`, `show`, `help`, `quit` | |
+| `show` | print the maps, the counts and the allowed folds again |
+| `hint`, `undo`, `help`, `quit` | |
 
 This game ends with a fold that lays X's landmark a4 on the street at h4:
 

@@ -19,7 +19,8 @@ them is both players', but it was drawn with X's line, so O's route looked broke
 71 of O's 112 wins in 200 games between medium computers. Such a link now has a line of its own.
 
 ### For the owner to decide
-The numbers are those of the questions in NOTES.md. Moves are typed with `-o human`.
+These have since been settled: 1 to 4 as they stood, and 5 to 7 by a change. Moves are typed with
+`-o human`.
 
 1. **A winning fold can be refused.** In town 912, after `a4, h3, f1, h2, fold right 4`, O's
    `fold bottom 3` would link O's landmarks, and is refused since it would cut X off. A fold like that

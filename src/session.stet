@@ -88,7 +88,10 @@ fn Session.ask_for_move(edit self, edit input: io.Reader) -> Outcome {
       :hint => Console.print("Hint: {move_text(computer.choose_move(@game, hint_depth, @seed))}")
       :preview(move) => preview(@game, move)
       :layers => Console.print(view.layers(@game.board))
-      :show => show(@game)
+      :show => {
+        show(@game)
+        Console.print(messages.allowed_folds(@game))
+      }
       :help => Console.print(messages.help())
       :quit => return :stopped
     }
