@@ -63,8 +63,10 @@ top of an `x`, and the top square is named below it.
   buries just what it covers, and a buried square stays buried.
 - No move breaks a connection, so a route that exists stays a route. (`undo` goes back to an earlier
   position, and isn't a move.)
-- A win is announced only with a continuous route through the winner's three landmarks. The check
-  for a winner never misses such a route.
+- A win is named, even in a preview, only with a continuous route through the winner's three
+  landmarks. The check for a winner never misses such a route.
+- `try`, `show` and a refused line never change the game. A person's turn ends only with `undo`, the
+  move that was read from their line, or the game being stopped.
 - A street can be drawn on any square that's blank and not buried, and on no other. It changes only
   that square.
 - Each player starts with three folds, each fold costs its maker one, and none is made without one.
@@ -73,6 +75,7 @@ top of an `x`, and the top square is named below it.
 - A street is its maker's alone, unless that would cut the rival off. Only then is it shared.
 - A fold is refused only if its maker has none left, its flap is more than half of the sheet, or it
   would cut a player off. The reason that the rules give for a refusal is true.
+- A fold whose width is written in digits, and is above 0, is read as a fold however wide it is.
 - A move that links both players wins for its maker.
 - There are no draws. Every move uses up a square or a fold, and until somebody has won there's a
   square to draw on.
@@ -95,6 +98,9 @@ no town does is tested, by starting a game in all 1,304 that keep the distances 
   random boards with up to six folds.
 - The printed route. A referee follows random and computer games from their printed text alone, on
   that model, and checks each move, each flat map and each step of the route.
+- That `try` says what the move then does: the same refusal, maps, sharing, winner and route, for
+  every move of random games. That `show` prints all that began the turn, on every turn of them.
+- That `help` states the rule for each way that those games could end.
 - The number in "X needs 5 streets", against a plain model, and that it's 0 just when X is linked.
   The computer relies on it, but no rule does.
 - That the route is a shortest one, against a search of every walk on random boards.
@@ -103,4 +109,4 @@ no town does is tested, by starting a game in all 1,304 that keep the distances 
   rules as a person's.
 - `undo`, also when it's repeated or the computer moved first, against a game of just the moves that
   still stand.
-- That every number gives a town, reading commands, the turn loop and the other messages.
+- That every number gives a town, the rest of reading commands, the turn loop and the other messages.

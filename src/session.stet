@@ -57,8 +57,17 @@ pub fn Session.run(edit self) {
 }
 
 fn Session.ask_for_move(edit self, edit input: io.Reader) -> Outcome {
+  // Only a move that's allowed, or an undo, ends the asking and changes the game.
+  claim if succeeds and result is :changed {
+    last parse_command returned some(:undo)
+      or (last parse_command returned some(:play(move)) and @game == (old @game).after(move))
+  }
+
   Console.print(messages.allowed_folds(@game))
   loop {
+    // Whenever the player is asked again, as after `try`, `show` or a refusal, nothing has changed.
+    invariant identical(self, old self)
+
     Console.print(messages.prompt(@game))
     line = input.read_line() else return :stopped
     command = parse_command(line.utf8_lossy()) else {
