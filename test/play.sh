@@ -16,6 +16,14 @@ cat first second | grep -q '^[XO] folds ' || fail "the computer never folded"
 [ "$(grep -c '^Type a square' out)" = 2 ] || fail "bad lines weren't refused"
 grep -q '^X draws c4' out || fail "the game didn't go on after bad lines"
 
+# A width of ten million digits is too wide, whether it's made or tried.
+for command in 'fold' 'try fold'; do
+  { printf '%s left ' "$command"; head -c 10000000 /dev/zero | tr '\0' 9; printf '\nc4\n'; } |
+    "$PROGRAM" --town 1 > out
+  grep -q "^A flap can't be more than half" out || fail "a huge width wasn't too wide for $command"
+  grep -q '^X draws c4' out || fail "a huge width cost a turn for $command"
+done
+
 # Input that can't be read, such as a folder, exits with 2.
 code=0
 "$PROGRAM" --town 1 < . > out 2> errors || code=$?
