@@ -65,8 +65,8 @@ top of an `x`, and the top square is named below it.
   position, and isn't a move.)
 - A win is named, even in a preview, only with a continuous route through the winner's three
   landmarks. The check for a winner never misses such a route.
-- `try`, `show` and a refused line never change the game. A person's turn ends only with `undo`, the
-  move that was read from their line, or the game being stopped.
+- A line that's read as `try` or `show`, or that's refused, never changes the game. Only `undo`, or
+  the move that was read from the line, does.
 - A street can be drawn on any square that's blank and not buried, and on no other. It changes only
   that square.
 - Each player starts with three folds, each fold costs its maker one, and none is made without one.
@@ -75,7 +75,8 @@ top of an `x`, and the top square is named below it.
 - A street is its maker's alone, unless that would cut the rival off. Only then is it shared.
 - A fold is refused only if its maker has none left, its flap is more than half of the sheet, or it
   would cut a player off. The reason that the rules give for a refusal is true.
-- A fold whose width is written in digits, and is above 0, is read as a fold however wide it is.
+- The words of a fold are read as that fold, for any width above 0 that's written in digits. Splitting
+  a line into its words is only tested.
 - A move that links both players wins for its maker.
 - There are no draws. Every move uses up a square or a fold, and until somebody has won there's a
   square to draw on.
@@ -100,7 +101,7 @@ no town does is tested, by starting a game in all 1,304 that keep the distances 
   that model, and checks each move, each flat map and each step of the route.
 - That `try` says what the move then does: the same refusal, maps, sharing, winner and route, for
   every move of random games. That `show` prints all that began the turn, on every turn of them.
-- That `help` states the rule for each way that those games could end.
+- That `help` states the rule for each way that a random game could end on its last turn.
 - The number in "X needs 5 streets", against a plain model, and that it's 0 just when X is linked.
   The computer relies on it, but no rule does.
 - That the route is a shortest one, against a search of every walk on random boards.
