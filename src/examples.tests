@@ -4,6 +4,7 @@ import ./board { Board, Ink }
 import ./command { parse_move }
 import ./game { Game, Move }
 import ./grid { Square, parse_square, square_count }
+import ./history { History }
 import ./sheet { Edge, FlapWidth, Fold }
 import ./town { Player, Town }
 
@@ -59,6 +60,13 @@ pub fn played(moves: Str, town: Town = corner_town()) -> Game {
   var game = Game.new(town)
   for text in moves.split(',') { game = game.after(move(text)) }
   game
+}
+
+// The same, with every move and position kept.
+pub fn history_of(moves: Str, town_number: u64 = 1) -> History {
+  var history = History.new(town_number)
+  for text in moves.split(',') { history.play(move(text)) }
+  history
 }
 
 // The characters that a player sees at a position in a line, which are blank past its end.

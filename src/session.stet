@@ -5,9 +5,10 @@ import ./board { Board }
 import ./command { move_text, parse_command }
 import ./computer
 import ./game { Game, Move, Victory }
+import ./history { History }
 import ./messages
 import ./route { is_route }
-import ./town { Town }
+import ./town { Player }
 import ./view
 
 // Who plays a side: a person, or the computer looking this many turns ahead.
@@ -20,36 +21,37 @@ pub table Seat | depth: computer.Depth? {
 
 const hint_depth = 4
 
-pub type Session {
-  game: Game,
-  x: Seat,
-  o: Seat,
-  seed: u64,
-  undo_points: List<Game> = [],  // The game before each move that a person made.
-}
+pub type Session { history: History, x: Seat, o: Seat }
 
 type Outcome = changed | stopped
 
-// The town's number also seeds the computer, so the same moves always get the same replies.
 pub fn Session.new(town_number: u64, x: Seat, o: Seat) -> Session {
-  Session { game: Game.new(Town.numbered(town_number)), x, o, seed: town_number }
+  Session { history: History.new(town_number), x, o }
 }
 
-fn Session.seat_to_move(self) -> Seat {
-  if @game.turn is :x { @x } else { @o }
+fn Session.game(self) -> read Game { @history.game() }
+
+fn Session.seat(self, player: Player) -> Seat {
+  if player is :x { @x } else { @o }
+}
+
+// The sides that people play.
+fn Session.people(self) -> List<Player> { Player.all.filter(player => @seat(player) is :human) }
+
+// The town's number also seeds the computer, so the same moves always get the same replies.
+fn Session.best_move(self, depth: computer.Depth) -> Move {
+  computer.choose_move(@game(), depth, @history.town_number)
 }
 
 pub fn Session.run(edit self) {
   var input = io.stdin()
   loop {
-    if @game.victory() is some(victory) { return announce(@game.board, victory) }
+    if @game().victory() is some(victory) { return announce(@game().board, victory) }
 
-    show(@game)
-    if @seat_to_move().depth is some(depth) {
+    show(@game())
+    if @seat(@game().turn).depth is some(depth) {
       _ = Stdout.flush()  // The map should be seen while the computer thinks.
-      @play(computer.choose_move(@game, depth, @seed)) catch _ {
-        panic("the computer only chooses allowed moves")
-      }
+      @play(@best_move(depth)) catch _ { panic("the computer only chooses allowed moves") }
     } else if @ask_for_move(edit input) is :stopped {
       return Console.print("The game is unfinished.")
     }
@@ -60,15 +62,16 @@ fn Session.ask_for_move(edit self, edit input: io.Reader) -> Outcome {
   // Only a move that's allowed, or an undo, ends the asking and changes the game.
   claim if succeeds and result is :changed {
     last parse_command returned some(:undo)
-      or (last parse_command returned some(:play(move)) and @game == (old @game).after(move))
+      or (last parse_command returned some(:play(move))
+        and @game() == (old self).game().after(move))
   }
 
-  Console.print(messages.allowed_folds(@game))
+  Console.print(messages.allowed_folds(@game()))
   loop {
     // Whenever the player is asked again, as after `try`, `show` or a refusal, nothing has changed.
     invariant identical(self, old self)
 
-    Console.print(messages.prompt(@game))
+    Console.print(messages.prompt(@game()))
     line = input.read_line() else return :stopped
     command = parse_command(line.utf8_lossy()) else {
       Console.print(messages.not_understood)
@@ -77,29 +80,28 @@ fn Session.ask_for_move(edit self, edit input: io.Reader) -> Outcome {
 
     match command {
       :play(move) => {
-        before = @game
         @play(move) catch reason {
           Console.print(messages.refusal(reason))
           continue
         }
 
-        @undo_points.push(before)
         return :changed
       }
       :undo => {
-        @game = @undo_points.pop() else {
+        number = @history.before_last_move_of(@people()) else {
           Console.print("There's no move to take back.")
           continue
         }
 
+        @history.back_to(number)
         return :changed
       }
-      :hint => Console.print("Hint: {move_text(computer.choose_move(@game, hint_depth, @seed))}")
-      :preview(move) => preview(@game, move)
-      :layers => Console.print(view.layers(@game.board))
+      :hint => Console.print("Hint: {move_text(@best_move(hint_depth))}")
+      :preview(move) => preview(@game(), move)
+      :layers => Console.print(view.layers(@game().board))
       :show => {
-        show(@game)
-        Console.print(messages.allowed_folds(@game))
+        show(@game())
+        Console.print(messages.allowed_folds(@game()))
       }
       :help => Console.print(messages.help())
       :quit => return :stopped
@@ -108,8 +110,8 @@ fn Session.ask_for_move(edit self, edit input: io.Reader) -> Outcome {
 }
 
 fn Session.play(edit self, move: Move) {
-  @game = @game.after(move)
-  Console.print(messages.report(@game, move))
+  @history.play(move)
+  Console.print(messages.report(@game(), move))
 }
 
 fn show(game: Game) {
