@@ -30,6 +30,10 @@ fn parse_width(word: Str) -> FlapWidth? {
   FlapWidth.of(try word.trim_prefix("+").bytes.parse_size_clamped())
 }
 
+// A number that's too large to hold is read as the largest, which is just as much past the last
+// move.
+fn parse_move_number(word: Str) -> Size? { word.bytes.parse_size_clamped() }
+
 pub fn move_text(move: Move) -> Text {
   match move {
     :draw(square) => "draw {square_name(square)}"
@@ -37,7 +41,17 @@ pub fn move_text(move: Move) -> Text {
   }
 }
 
-pub type Command = play(Move) | preview(Move) | hint | undo | layers | show | help | quit
+pub type Command =
+  | play(Move)
+  | preview(Move)
+  | hint
+  | undo
+  | moves
+  | look(Size)
+  | layers
+  | show
+  | help
+  | quit
 
 // Capitals and extra spaces make no difference.
 pub fn parse_command(line: Str) -> Command? {
@@ -47,6 +61,8 @@ pub fn parse_command(line: Str) -> Command? {
     ["try", ..] => :preview(try parse_move(words[1..]))
     ["hint"] => :hint
     ["undo"] => :undo
+    ["moves"] => :moves
+    ["look", number] => :look(try parse_move_number(number))
     ["layers"] => :layers
     ["show"] => :show
     ["help"] | ["?"] => :help

@@ -15,6 +15,9 @@ test parse_command {
   "fold top 5"  => :play(:fold(Fold { edge: :top, width: 5 }))
   "try c2"      => :preview(:draw(10))
   "try"         => none
+  "moves"       => :moves
+  "moves 2"     => none
+  "Look  07"    => :look(7)
   "layers"      => :layers
   "Show"        => :show
   "?"           => :help

@@ -180,7 +180,10 @@ test "show ends with the allowed folds, and a preview doesn't" with scenarios {
 
 test "all through a game, show brings back all that began the turn" (town: u64) with scenarios {
   var rng = random.new(town)
-  asides = ["help", "layers", "nonsense", "fold top 9", "try fold left 4", "try d4", "show"]
+  asides = [
+    "help", "layers", "nonsense", "fold top 9", "try fold left 4", "try d4", "show", "moves",
+    "look 1",
+  ]
   typed = random_moves(town).map(move => "{asides[rng.below(asides.size)]}, show, {move}")
   with_program(() => {
     said = answers(typed.join(", "), town)
@@ -371,6 +374,44 @@ test "after any undos, previews and refusals, only the standing moves count" (to
       }
 
       expect positions.last() == position(transcript(typed.join(", "), options, town))
+    }
+  })
+}
+
+test "moves lists each move that stands, the computer's too" with scenarios {
+  listed = """
+    1. X draws h3. Needs: X 9, O 10.
+    2. O draws c4. Needs: X 10, O 9.
+    3. X draws h4. Needs: X 9, O 9.
+    4. O folds 2 rows over from the top. Needs: X 15, O 9.
+    """
+  with_program(() => {
+    expect transcript("h3, h4, moves", "-o easy").contains("X to move:\n{listed}\nX to move:\n")
+    expect last_answer("moves") == "No moves yet.\n"
+    expect last_answer("h3, a4, b7, undo, moves") == "1. X draws h3. Needs: X 9, O 10.\n"
+  })
+}
+
+test "look shows an earlier position as a preview did, and play goes on from the last"
+    with scenarios {
+  with_program(() => {
+    said = answers("h3, try fold left 4, fold left 4, b1, look 2, look 003, look 0, show")
+    expect said[5] == said[2].replace("only a preview", "after move 2")
+    expect said[6].ends_with("That was after move 3.\n")
+    expect said[7].ends_with("O needs 10 streets and has 3 folds.\nThat was after move 0.\n")
+    expect said[4] == "X draws b1.\n{said[8]}"
+  })
+}
+
+test "a move's number is in digits, and no later than the last" with scenarios {
+  command = "look"
+  with_program(() => {
+    for number in ["2", "18446744073709551616", "99999999999999999999999"] {
+      expect last_answer("h3, {command} {number}") == "There's no such move.\n"
+    }
+
+    for other in ["", "-1", "+1", "one", "1.0", "0 0", "99999999999999999999999x"] {
+      expect last_answer("h3, {command} {other}") == "{messages.not_understood}\n"
     }
   })
 }

@@ -3,6 +3,7 @@ import ./board { Board }
 import ./command { move_text }
 import ./game { Game, Move, Refusal, Victory, all_moves, folds_each }
 import ./grid { square_name }
+import ./history { History }
 import ./route { is_route }
 import ./town { Player }
 import ./view
@@ -36,6 +37,8 @@ pub fn help() -> Text {
     try MOVE      see what a street or a fold would do, without making it
     hint          ask the computer for a move
     undo          take back your last move, and the computer's reply
+    moves         list the moves so far
+    look N        see the game as it stood after move N
     layers        print every layer of the folded sheet
     show          print the map again
     quit          stop
@@ -45,6 +48,7 @@ pub fn help() -> Text {
 }
 
 pub const not_understood = `Type a square such as c4, a fold such as "fold left 2", or "help".`
+pub const no_such_move = "There's no such move."
 
 pub fn standing(game: Game) -> Text {
   Player.all
@@ -86,6 +90,19 @@ pub fn report(game: Game, move: Move) -> Text {
       "{mover} folds {lines} over from the {fold.edge.name}."
     }
   }
+}
+
+pub fn moves(history: History) -> Text {
+  if history.moves.is_empty() { return "No moves yet." }
+
+  var lines = List<Text>()
+  for at, move in history.moves {
+    game = history.games[at + 1]
+    needs = Player.all.map(player => "{player.title} {game.streets_needed(player)}")
+    lines.push("{at + 1}. {report(game, move)} Needs: {needs.join(", ")}.")
+  }
+
+  lines.join("\n")
 }
 
 // Ends a preview, with what the move that led to this game would do.

@@ -98,6 +98,8 @@ fn Session.ask_for_move(edit self, edit input: io.Reader) -> Outcome {
       }
       :hint => Console.print("Hint: {move_text(@best_move(hint_depth))}")
       :preview(move) => preview(@game(), move)
+      :moves => Console.print(messages.moves(@history))
+      :look(number) => look(@history, number)
       :layers => Console.print(view.layers(@game().board))
       :show => {
         show(@game())
@@ -122,6 +124,12 @@ fn preview(game: Game, move: Move) {
   next = game.after(move) catch reason { return Console.print(messages.refusal(reason)) }
   show(next)
   Console.print(messages.forecast(next, move))
+}
+
+fn look(history: History, number: Size) {
+  game = history.games.get(number) else return Console.print(messages.no_such_move)
+  show(game)
+  Console.print("That was after move {number}.")
 }
 
 fn announce(board: Board, victory: Victory) {
