@@ -48,6 +48,7 @@ pub type Command =
   | undo
   | moves
   | look(Size)
+  | back(Size)
   | layers
   | show
   | help
@@ -63,6 +64,7 @@ pub fn parse_command(line: Str) -> Command? {
     ["undo"] => :undo
     ["moves"] => :moves
     ["look", number] => :look(try parse_move_number(number))
+    ["back", number] => :back(try parse_move_number(number))
     ["layers"] => :layers
     ["show"] => :show
     ["help"] | ["?"] => :help

@@ -18,6 +18,7 @@ test parse_command {
   "moves"       => :moves
   "moves 2"     => none
   "Look  07"    => :look(7)
+  "back 0"      => :back(0)
   "layers"      => :layers
   "Show"        => :show
   "?"           => :help

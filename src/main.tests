@@ -404,7 +404,7 @@ test "look shows an earlier position as a preview did, and play goes on from the
 }
 
 test "a move's number is in digits, and no later than the last" with scenarios {
-  command = "look"
+  command = each("look", "back")
   with_program(() => {
     for number in ["2", "18446744073709551616", "99999999999999999999999"] {
       expect last_answer("h3, {command} {number}") == "There's no such move.\n"
@@ -414,4 +414,32 @@ test "a move's number is in digits, and no later than the last" with scenarios {
       expect last_answer("h3, {command} {other}") == "{messages.not_understood}\n"
     }
   })
+}
+
+test "back takes back the later moves, with their folds" with scenarios {
+  with_program(() => {
+    said = answers("h3, fold left 4, b1, back 3, back 1, moves, back 0, back 0")
+    expect said[4] == "There's no move to take back.\n" and said[8] == said[4]
+    expect said[1] == "X draws h3.\n{said[5]}"
+    expect said[6] == "1. X draws h3. Needs: X 9, O 10.\n"
+    expect said[0].ends_with(said[7])
+  })
+}
+
+test "after back, the computer moves if it's its turn" with scenarios {
+  with_program(() => {
+    said = transcript("h3, h4, back 1", "-o easy").split_text("X to move:\n").list()
+    expect said[1].contains("O draws c4.")
+    expect "{said[1]}The game is unfinished.\n" == "X draws h3.\n{said[3]}{said[4]}"
+  })
+}
+
+test "help lists moves, look and back after undo" with scenarios {
+  listed = """
+    undo          take back your last move, and the computer's reply
+    moves         list the moves so far
+    look N        see the game as it stood after move N
+    back N        take back every move after move N
+    """
+  with_program(() => expect last_answer("help").contains("\n{listed}\nlayers "))
 }

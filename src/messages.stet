@@ -39,6 +39,7 @@ pub fn help() -> Text {
     undo          take back your last move, and the computer's reply
     moves         list the moves so far
     look N        see the game as it stood after move N
+    back N        take back every move after move N
     layers        print every layer of the folded sheet
     show          print the map again
     quit          stop
@@ -49,6 +50,7 @@ pub fn help() -> Text {
 
 pub const not_understood = `Type a square such as c4, a fold such as "fold left 2", or "help".`
 pub const no_such_move = "There's no such move."
+pub const nothing_to_take_back = "There's no move to take back."
 
 pub fn standing(game: Game) -> Text {
   Player.all

@@ -59,9 +59,9 @@ pub fn Session.run(edit self) {
 }
 
 fn Session.ask_for_move(edit self, edit input: io.Reader) -> Outcome {
-  // Only a move that's allowed, or an undo, ends the asking and changes the game.
+  // Only a move that's allowed, or a taking back, ends the asking and changes the game.
   claim if succeeds and result is :changed {
-    last parse_command returned some(:undo)
+    last parse_command returned some(:undo | :back(_))
       or (last parse_command returned some(:play(move))
         and @game() == (old self).game().after(move))
   }
@@ -89,10 +89,16 @@ fn Session.ask_for_move(edit self, edit input: io.Reader) -> Outcome {
       }
       :undo => {
         number = @history.before_last_move_of(@people()) else {
-          Console.print("There's no move to take back.")
+          Console.print(messages.nothing_to_take_back)
           continue
         }
 
+        @history.back_to(number)
+        return :changed
+      }
+      :back(number) if number > @history.moves.size => Console.print(messages.no_such_move)
+      :back(number) if number == @history.moves.size => Console.print(messages.nothing_to_take_back)
+      :back(number) => {
         @history.back_to(number)
         return :changed
       }
