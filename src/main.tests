@@ -15,9 +15,14 @@ fn transcript(typed: Str, options: Str = "-o human", town: u64 = 1) -> Text {
   result.stdout
 }
 
+const game_over = "The game is over:\n"
+const play_on = "Type \"undo\" or \"back N\" to play on.\n"
+
 // What's printed before the first prompt, and then in answer to each line, without the prompts.
 fn answers(typed: Str, town: u64 = 1) -> List<Text> {
-  printed = transcript(typed, town: town).replace("O to move:\n", "X to move:\n")
+  printed = transcript(typed, town: town)
+    .replace("O to move:\n", "X to move:\n")
+    .replace(game_over, "X to move:\n")
   printed.split_text("X to move:\n").map(answer => "{answer}")
 }
 
@@ -25,11 +30,14 @@ fn last_answer(typed: Str, town: u64 = 1) -> Text { answers(typed, town)[typed.c
 
 fn with_program(scene: fn()) { scenarios.run(main, autostart: false, scene) }
 
-test "a game ends with the winner's route, and reads no further" with scenarios {
+const won_by_x = "h3, b7, h4, c7, g4, c6, f4, c5, f5, c4, f6, d6, fold left 4"
+
+test "a game ends with the winner's route, and quit or the end of input adds nothing"
+    with scenarios {
   with_program(() => {
-    printed = transcript("h3, b7, h4, c7, g4, c6, f4, c5, f5, c4, f6, d6, fold left 4, help")
+    printed = transcript(won_by_x + each("", ", quit, help"))
     expect printed.contains("X folds 4 columns over from the left.\n")
-    expect printed.ends_with("\nX wins: [h2]-h3-h4~[a4]~h4-g4-f4-f5-f6-[f7]\n")
+    expect printed.ends_with("\nX wins: [h2]-h3-h4~[a4]~h4-g4-f4-f5-f6-[f7]\n{game_over}")
   })
 }
 
@@ -42,7 +50,11 @@ fn random_moves(seed: u64) -> List<Text> {
 }
 
 test "people who type at random get a fair game, and a true route" (town: u64) with scenarios {
-  with_program(() => expect_fair_game(transcript(random_moves(town).join(", "), town: town)))
+  with_program(() => {
+    parts = transcript(random_moves(town).join(", "), town: town).split_text(game_over).list()
+    expect_fair_game(parts[0])
+    expect parts.last() == "" and parts[1..parts.size - 1].all(part => part == play_on)
+  })
 }
 
 test "computers play a fair game, which ends with a true route" (town: u64) with scenarios {
@@ -158,8 +170,10 @@ test "the computer answers a move, and always in the same way" with scenarios {
   })
 }
 
-test "two computers play to the end" with scenarios {
-  with_program(() => expect transcript("", "-x easy -o easy").contains(" wins: ["))
+test "two computers play to the end, and stop there" with scenarios {
+  with_program(() => {
+    expect transcript("back 0", "-x easy -o easy").lines().last()?.contains(" wins: [") == true
+  })
 }
 
 test "the folds that are allowed are listed" with scenarios {
@@ -188,7 +202,7 @@ test "all through a game, show brings back all that began the turn" (town: u64) 
   with_program(() => {
     said = answers(typed.join(", "), town)
     var turn_start = last_screen(said[0])
-    for at in 1..said.size by 3 {
+    for at in 1..said.size - 1 by 3 {
       expect last_screen(said[at + 1]) == turn_start
       if said[at + 2].contains("FLAT") { turn_start = last_screen(said[at + 2]) }
     }
@@ -285,8 +299,9 @@ test "through a whole game, a preview says what its move then does, and changes 
     with scenarios {
   moves = random_moves(town)
   with_program(() => {
-    plain = answers(moves.join(", "), town)[1..]
-    with_previews = answers(moves.map(move => "try {move}, {move}").join(", "), town)[1..]
+    var plain = copy answers(moves.join(", "), town)[1..]
+    var with_previews = copy answers(moves.map(move => "try {move}, {move}").join(", "), town)[1..]
+    expect plain.pop() == "" and with_previews.pop() == ""  // The input ended after the win.
     expect with_previews.size == 2 * plain.size
     for at, made in plain {
       expect_true_preview(with_previews[2 * at], made)
@@ -442,4 +457,43 @@ test "help lists moves, look and back after undo" with scenarios {
     back N        take back every move after move N
     """
   with_program(() => expect last_answer("help").contains("\n{listed}\nlayers "))
+}
+
+test "after a win, a move, a preview or a hint is told how to play on" with scenarios {
+  typed = each("a1", "h3", "fold top 1", "fold top 9", "try a1", "try fold top 1", "hint")
+  with_program(() => {
+    expect transcript("{won_by_x}, {typed}").ends_with("{game_over}{play_on}{game_over}")
+  })
+}
+
+test "after a win, show repeats the maps and the route, and the rest work as usual" with scenarios {
+  with_program(() => {
+    said = answers("{won_by_x}, show, look 13, moves, help, layers, resign, back 13, back 14")[13..]
+    expect said[0] == "X folds 4 columns over from the left.\n{said[1]}"
+    expect said[2].ends_with("has 3 folds.\nThat was after move 13.\n")
+      and not said[2].contains("win")
+    expect said[3].ends_with("\n13. X folds 4 columns over from the left. Needs: X 0, O 3.\n")
+    expect said[4] == last_answer("help") and said[5].starts_with("Layer 1")
+    expect said[6] == "{messages.not_understood}\n"
+    expect said[7] == "There's no move to take back.\n" and said[8] == "There's no such move.\n"
+  })
+}
+
+test "a win can be taken back, and made again" with scenarios {
+  with_program(() => {
+    said = answers("{won_by_x}, {each("undo", "back 12")}, fold left 4")
+    expect said[12] == "O draws d6.\n{said[14]}" and said[15] == said[13]
+  })
+}
+
+test "a person who loses to the computer can undo their last move" with scenarios {
+  options = each("-o easy", "-x easy -o human")
+  with_program(() => {
+    moves = random_moves(1).join(", ")
+    (game, _) = transcript(moves, options).cut_text(game_over)
+    expect game.contains(if options == "-o easy" { "O wins" } else { "X wins" })
+
+    maps = game.split_text("FLAT").filter(screen => screen.contains(" to move:"))
+    expect position(transcript("{moves}, undo", options)) == position("FLAT{maps[maps.size - 1]}")
+  })
 }

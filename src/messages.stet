@@ -51,6 +51,8 @@ pub fn help() -> Text {
 pub const not_understood = `Type a square such as c4, a fold such as "fold left 2", or "help".`
 pub const no_such_move = "There's no such move."
 pub const nothing_to_take_back = "There's no move to take back."
+pub const game_over_prompt = "The game is over:"
+pub const how_to_play_on = `Type "undo" or "back N" to play on.`
 
 pub fn standing(game: Game) -> Text {
   Player.all

@@ -1,4 +1,4 @@
-// One game at the terminal, from the first map to the winner's route.
+// One game at the terminal, from the first map until the players stop.
 import io
 import system { Stdout }
 import ./board { Board }
@@ -46,7 +46,11 @@ fn Session.best_move(self, depth: computer.Depth) -> Move {
 pub fn Session.run(edit self) {
   var input = io.stdin()
   loop {
-    if @game().victory() is some(victory) { return announce(@game().board, victory) }
+    if @game().victory() is some(victory) {
+      announce(@game().board, victory)
+      if @people().is_empty() or @ask_for_move(edit input) is :stopped { return }
+      continue
+    }
 
     show(@game())
     if @seat(@game().turn).depth is some(depth) {
@@ -66,12 +70,13 @@ fn Session.ask_for_move(edit self, edit input: io.Reader) -> Outcome {
         and @game() == (old self).game().after(move))
   }
 
-  Console.print(messages.allowed_folds(@game()))
+  is_over = @game().victory() is not none
+  if not is_over { Console.print(messages.allowed_folds(@game())) }
   loop {
     // Whenever the player is asked again, as after `try`, `show` or a refusal, nothing has changed.
     invariant identical(self, old self)
 
-    Console.print(messages.prompt(@game()))
+    Console.print(if is_over { messages.game_over_prompt } else { messages.prompt(@game()) })
     line = input.read_line() else return :stopped
     command = parse_command(line.utf8_lossy()) else {
       Console.print(messages.not_understood)
@@ -79,6 +84,7 @@ fn Session.ask_for_move(edit self, edit input: io.Reader) -> Outcome {
     }
 
     match command {
+      :play(_) | :preview(_) | :hint if is_over => Console.print(messages.how_to_play_on)
       :play(move) => {
         @play(move) catch reason {
           Console.print(messages.refusal(reason))
@@ -107,6 +113,7 @@ fn Session.ask_for_move(edit self, edit input: io.Reader) -> Outcome {
       :moves => Console.print(messages.moves(@history))
       :look(number) => look(@history, number)
       :layers => Console.print(view.layers(@game().board))
+      :show if @game().victory() is some(victory) => announce(@game().board, victory)
       :show => {
         show(@game())
         Console.print(messages.allowed_folds(@game()))
