@@ -47,7 +47,7 @@ None.
   is understood is told how to play on, even one that the rules would refuse.
 - A file's first three lines are the town, X and O, in that order. If the file ends before them, the
   error names the line after its last, so an empty file is refused at line 1. A bad line is reported
-  ahead of a `--town` that doesn't match.
+  ahead of a `--town` that doesn't match. A byte-order mark at the start is ignored.
 - Players given by `-x` and `-o` reach an existing file only when its moves next change. That save
   also puts a handwritten file in the exact form.
 - Two runs on one file don't see each other's moves. The file holds the whole game of whichever saved

@@ -1,7 +1,8 @@
 import cli
 import io
 import ./messages
-import ./session { Seat, Session }
+import ./seat { Seat }
+import ./session { Session }
 
 // Streets Across the Fold: link your three landmarks on a map that folds.
 data Options {

@@ -8,16 +8,9 @@ import ./game { Game, Move, Victory }
 import ./history { History }
 import ./messages
 import ./route { is_route }
+import ./seat { Seat }
 import ./town { Player }
 import ./view
-
-// Who plays a side: a person, or the computer looking this many turns ahead.
-pub table Seat | depth: computer.Depth? {
-  human        | none
-  easy         | 1
-  medium       | 3
-  hard         | 6
-}
 
 const hint_depth = 4
 

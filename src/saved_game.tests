@@ -1,0 +1,102 @@
+import random
+import ./examples { history_of, square }
+import ./game { Game, all_moves }
+import ./town { Town }
+
+const example = "town 1\nX human\nO medium\ndraw h3\nfold left 4\n"
+
+fn example_game() -> SavedGame {
+  SavedGame { history: history_of("h3, fold left 4"), x: :human, o: :medium }
+}
+
+test "a game is written in the exact form" { expect example_game().text() == example }
+
+test "capitals, spaces, blank lines, Windows line ends and a move's form make no difference" {
+  text = each(
+    example,
+    "\n \t\nTOWN   1 \n\nx Human\n  o MEDIUM\nH3\n\n Fold  LEFT +04",
+    "\u{feff}town 01\r\nX human\r\nO medium\r\n\r\nh3\r\nfold left 4\r\n\r\n",
+  )
+  expect SavedGame.parse(text) == example_game()
+}
+
+// Where and why a file is refused. The lines are given with commas between them.
+fn first_bad_line(lines: Str) -> (Int, Problem)? {
+  _ = SavedGame.parse(lines.replace(",", "\n")) catch bad { return (bad.number, bad.problem) }
+  none
+}
+
+test first_bad_line {
+  ""                                    => (1, :no_town)
+  ",,X human,O human,"                  => (3, :no_town)
+  "town"                                => (1, :no_town)
+  "town -1"                             => (1, :no_town)
+  "town 1 2"                            => (1, :no_town)
+  "town 18446744073709551616"           => (1, :no_town)
+  "town 18446744073709551615"           => (2, :no_seat(:x))
+  "town 1,O human,X human,"             => (2, :no_seat(:x))
+  "town 1,X expert,O human,"            => (2, :no_seat(:x))
+  "town 1,X human,"                     => (3, :no_seat(:o))
+  "town 1,X human,,h3,"                 => (4, :no_seat(:o))
+  "town 1,X human,O human"              => none
+  "town 1,X human,O human,O easy,"      => (4, :not_a_move)
+  "town 1,X human,O human,h3,undo,"     => (5, :not_a_move)
+  "town 1,X human,O human,try h3,"      => (4, :not_a_move)
+  "town 1,X human,O human,fold left 5," => (4, :refused(:too_wide))
+  "town 1,X human,O human,,fold left 4,draw e1,draw z9," => (6, :refused(:buried(square("e1"))))
+}
+
+test "nothing but blank lines may follow a win" {
+  won = "town 1,X human,O human,h3,b7,h4,c7,g4,c6,f4,c5,f5,c4,f6,d6,fold left 4,"
+  expect first_bad_line("{won}, ,") is none
+  expect first_bad_line("{won}{each("a1", "h3", "back 0")},") == (17, :after_win)
+}
+
+test "a game reads back as it was, after every move" (town: u64, x: Seat, o: Seat) {
+  var saved = SavedGame { history: History.new(town), x, o }, rng = random.new(town)
+  loop {
+    expect SavedGame.parse(saved.text()) == saved
+    if saved.history.game().victory() is not none { break }
+
+    before = saved.history.moves.size
+    while saved.history.moves.size == before {
+      saved.history.play(all_moves[rng.below(all_moves.size)]) catch _ {}
+    }
+  }
+}
+
+test "a file of random moves is refused just where the rules stop it" (town: u64) {
+  var game = Game.new(Town.numbered(town)), rng = random.new(town)
+  var lines = "town {town},X human,O easy", number = 4
+  loop {
+    move = all_moves[rng.below(all_moves.size)]
+    longer = "{lines},{move_text(move)}"
+    if game.victory() is not none {
+      expect first_bad_line(longer) == (number, :after_win)
+      expect SavedGame.parse(lines.replace(",", "\n")).history.game() == game
+      return
+    }
+
+    game = game.after(move) catch reason {
+      if rng.below(8) == 0 {
+        expect first_bad_line("{longer},z9") == (number, :refused(reason))
+      }
+
+      continue
+    }
+
+    (lines, number) = (longer, number + 1)
+  }
+}
+
+test "a damaged file is refused at the damage or later, or is a game" (position: u8, byte: u8?) {
+  var bytes = copy example.bytes
+  at = Int(position) % bytes.size
+  if byte is some(other) { bytes[at] = other } else { bytes.truncate(at) }
+  saved = SavedGame.parse(bytes.utf8_lossy()) catch bad {
+    expect bad.number > bytes[..at].count(each => each == '\n')
+    return
+  }
+
+  expect SavedGame.parse(saved.text()) == saved
+}
