@@ -1,5 +1,6 @@
 stet 55 sha384:26ddffcae810c9e652173bd82c143449b901fbec22662ef3d37be99e9c436ea6b13803723d2f2c6d0cbd96cded67af8a
 
-// The game only uses its terminal: no files, no network and no other programs.
+// Besides its terminal, the game only uses the file that --game names.
 limits src/main.stet
+  may edit $--game
   may run nothing

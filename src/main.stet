@@ -1,28 +1,76 @@
 import cli
 import io
+import system
+import ./history { History }
 import ./messages
+import ./saved_game { SavedGame }
 import ./seat { Seat }
 import ./session { Session }
 
 // Streets Across the Fold: link your three landmarks on a map that folds.
 data Options {
-  town: u64?,         // which town to play in, if not a random one
-  x: Seat = :human,   // who plays X, and moves first
-  o: Seat = :medium,  // who plays O
+  town: u64?,       // which town to play in, if not a random one
+  x: Seat?,         // who plays X, and moves first; human by default in a new game
+  o: Seat?,         // who plays O; medium by default in a new game
+  game: cli.File?,  // keep the game in FILE, and carry it on if that exists
 }
 
-Options is cli.Cli { town as "--town NUMBER", x as "-x", o as "-o" }
+Options is cli.Cli {
+  town as "--town NUMBER", x as "-x", o as "-o", game as "--game FILE"
+}
 
 // A random town's number is short enough to type in again.
 const random_towns = 10_000
 
+// Why a file that could be read isn't carried on.
+data UnfitFile { file: cli.File, reason: Text }
+
 fn main() -> u8 {
   options = cli.read<Options>("streets") catch e { return cli.report(e) }
-  town_number = options.town else u64(Random.below(random_towns))
-  Console.print(messages.welcome(town_number))
+  var session = begin(options) catch e {
+    return match e {
+      io.Error(error) => io.report(2, "streets: {error}")
+      UnfitFile(unfit) =>
+        io.report(2, "streets: {unfit.file}: {system.unquoted_line(unfit.reason)}")
+    }
+  }
 
-  var session = Session.new(town_number, options.x, options.o)
   session.run() catch e { return io.report(2, "streets: {e}") }
 
   0
+}
+
+// Nothing is printed until the file has been read, or the new game saved.
+fn begin(options: Options) -> Session {
+  if options.game is some(file) and load(file, options.town) is some(saved) {
+    Console.print(messages.welcome(saved.history.town_number))
+    Console.print("Carrying on after move {saved.history.moves.size}.")
+    return Session.new(saved.history, options.x else saved.x, options.o else saved.o, file)
+  }
+
+  town_number = options.town else u64(Random.below(random_towns))
+  session = Session.new(
+    History.new(town_number),
+    options.x else :human,
+    options.o else :medium,
+    options.game,
+  )
+  session.save()
+  Console.print(messages.welcome(town_number))
+  session
+}
+
+// Returns none if there's no such file.
+fn load(file: cli.File, wanted_town: u64?) -> SavedGame? {
+  bytes = io.read(file.path()) catch io.Error { reason: :missing, .. } { return none }
+  saved = SavedGame.parse(bytes.utf8_lossy()) catch bad {
+    fail UnfitFile { file, reason: messages.bad_line(bad) }
+  }
+
+  town = saved.history.town_number
+  if wanted_town is some(wanted) and wanted != town {
+    fail UnfitFile { file, reason: "That game is in town {town}, not town {wanted}." }
+  }
+
+  saved
 }

@@ -1,7 +1,7 @@
 // These tests run the real main on a simulated machine.
 // In town 1, X has h2, a4 and f7, and O has c2, h5 and a7.
 import random
-import server/scenarios { run_command }
+import server/scenarios { CommandResult, read_file, read_file_bytes, run_command, write_file }
 import ./command { move_text }
 import ./examples { seen_at }
 import ./game { all_moves }
@@ -495,5 +495,121 @@ test "a person who loses to the computer can undo their last move" with scenario
 
     maps = game.split_text("FLAT").filter(screen => screen.contains(" to move:"))
     expect position(transcript("{moves}, undo", options)) == position("FLAT{maps[maps.size - 1]}")
+  })
+}
+
+// Plays with the game kept in the file g.
+fn run_kept(typed: Str, options: Str = "") -> CommandResult {
+  run_command("--game g {options}", input: typed.replace(", ", "\n"))
+}
+
+fn kept(typed: Str, options: Str = "") -> Text {
+  result = run_kept(typed, options)
+  expect result.exit_code == 0 and result.stderr == ""
+  result.stdout
+}
+
+// A file's text, from its lines with commas between them.
+fn file_of(lines: Str) -> Text { lines.replace(", ", "\n") + "\n" }
+
+test "a new game is saved at once, and plays as it would without a file" with scenarios {
+  with_program(() => {
+    expect kept("", "--town 7 -x human") == transcript("quit", "", 7)
+    expect read_file("g") == "town 7\nX human\nO medium\n"
+    expect kept("").contains("named below.\nCarrying on after move 0.\n\n   FLAT")
+  })
+}
+
+test "a random town is kept too" with scenarios {
+  with_program(() => {
+    first = kept("")
+    expect kept("").replace("Carrying on after move 0.\n", "") == first
+  })
+}
+
+test "a game is kept, carried on, and taken back through its saved moves" with scenarios {
+  with_program(() => {
+    first = kept("moves, undo, back 0, h3, h4, moves, quit", "--town 1 -o easy")
+    expect read_file("g")
+      == file_of("town 1, X human, O easy, draw h3, draw c4, draw h4, fold top 2")
+
+    second = kept("undo, quit")
+    expect second.contains("\nCarrying on after move 4.\n") and second.contains(position(first))
+    expect position(second) == position(transcript("h3", "-o easy"))
+    expect read_file("g") == file_of("town 1, X human, O easy, draw h3, draw c4")
+
+    // Now that a person plays O, undo stops at the move that the computer made.
+    third = kept("undo, c7, moves", "--town 1 -o human")
+    expect third.contains("1. X draws h3. Needs: X 9, O 10.\n2. O draws c7. Needs: X 9, O 9.\n")
+    expect read_file("g") == file_of("town 1, X human, O human, draw h3, draw c7")
+
+    _ = kept("back 0")
+    expect read_file("g") == file_of("town 1, X human, O human")
+  })
+}
+
+test "the computer's saved moves stand, and it moves if it's its turn" with scenarios {
+  with_program(() => {
+    write_file("g", file_of("town 1, X human, O medium, h3, a1"))
+    expect kept("moves").contains("\n2. O draws a1. ")
+    expect kept("undo", "-x easy -o human").contains("O to move:")
+    expect read_file("g") == file_of("town 1, X easy, O human, draw h3")
+
+    write_file("g", file_of("town 1, X human, O medium, draw h3"))
+    expect kept("back 1").count("\nO draws g5.\n") == 2
+    expect read_file("g") == file_of("town 1, X human, O medium, draw h3, draw g5")
+  })
+}
+
+test "the file is rewritten only when the moves change" with scenarios {
+  handwritten = "Town 1\r\n\r\nx  easy\r\nO hard\r\nH3"
+  with_program(() => {
+    write_file("g", handwritten)
+    _ = kept("moves, look 0, look 9, back 1, back 9, undo, try b7, h3, hint, show, z", "-o human")
+    expect read_file("g") == handwritten
+  })
+}
+
+const lost = "Town 34\r\nx  Human\r\nO human\r\n\r\nfold right 4\r\nFOLD  right 1\r\nh5\r\ng5\r\n"
+  + "g2\r\nh8\r\ng4\r\nh2\r\nh6\r\nG1\r\n\r\ndraw h7\r\n g3"
+
+test "a finished game opens at its win, and only a person is asked what next" with scenarios {
+  route = "\nX wins: [a5]~h5-g5-[g6]-g5-g4-g3-g2-g1-[h1]\n"
+  with_program(() => {
+    write_file("g", lost)
+    opened = kept("")
+    expect opened.contains("\nCarrying on after move 12.\n") and opened.ends_with(route + game_over)
+    expect kept("back 0", "-x easy -o easy") + game_over == opened
+    expect read_file("g") == lost
+
+    printed = kept("moves, back 1")
+    last_move = "12. O draws g3. X can't do without it, so it's shared. Needs: X 0, O 1."
+    expect printed.contains("\n{last_move}\n{game_over}")
+    expect printed.ends_with("O can fold right 1.\nO to move:\nThe game is unfinished.\n")
+    expect read_file("g") == file_of("town 34, X human, O human, fold right 4")
+  })
+}
+
+fn expect_refused(contents: [u8], reason: Str, options: Str = "") {
+  write_file("g", contents)
+  expect run_kept("a1", options) == CommandResult { exit_code: 2, stderr: "streets: g: {reason}\n" }
+  expect read_file_bytes("g") == copy contents
+}
+
+test "a file that's unfit gets only an error, and is left as it was" with scenarios {
+  start = "town 1, X human, O human"
+  with_program(() => {
+    expect_refused("", `line 1: Expected the town, such as "town 1".`)
+    expect_refused("town 1\nX human\n", "line 3: Expected O and then human, easy, medium or hard.")
+    expect_refused(
+      concat([file_of(start), [0xff]]),
+      `line 4: Expected a move, such as "draw c4" or "fold left 2".`,
+    )
+    expect_refused(
+      file_of("{start}, , fold left 4, draw e1, draw z9"),
+      "line 6: e1 is buried, and can't be drawn on.",
+    )
+    expect_refused(file_of("{start}, {won_by_x}, a1"), "line 17: The game is already over.")
+    expect_refused(file_of(start), "That game is in town 1, not town 2.", "--town 2")
   })
 }

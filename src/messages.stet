@@ -5,6 +5,7 @@ import ./game { Game, Move, Refusal, Victory, all_moves, folds_each }
 import ./grid { square_name }
 import ./history { History }
 import ./route { is_route }
+import ./saved_game { BadLine }
 import ./town { Player }
 import ./view
 
@@ -138,4 +139,16 @@ pub fn refusal(reason: Refusal) -> Text {
     :too_wide => "A flap can't be more than half of the folded sheet."
     :cuts_off(player) => "That fold would leave {player.title} no way to link their landmarks."
   }
+}
+
+pub fn bad_line(bad: BadLine) -> Text {
+  reason: Text = match bad.problem {
+    :no_town => `Expected the town, such as "town 1".`
+    :no_seat(player) => "Expected {player.title} and then human, easy, medium or hard."
+    :not_a_move => `Expected a move, such as "draw c4" or "fold left 2".`
+    :refused(why) => refusal(why)
+    :after_win => "The game is already over."
+  }
+
+  "line {bad.number}: {reason}"
 }

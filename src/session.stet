@@ -1,25 +1,27 @@
 // One game at the terminal, from the first map until the players stop.
+import cli
 import io
 import system { Stdout }
 import ./board { Board }
 import ./command { move_text, parse_command }
 import ./computer
-import ./game { Game, Move, Victory }
+import ./game { Game, Move, Refusal, Victory }
 import ./history { History }
 import ./messages
 import ./route { is_route }
+import ./saved_game { SavedGame }
 import ./seat { Seat }
 import ./town { Player }
 import ./view
 
 const hint_depth = 4
 
-pub type Session { history: History, x: Seat, o: Seat }
+pub type Session { history: History, x: Seat, o: Seat, file: cli.File? }
 
 type Outcome = changed | stopped
 
-pub fn Session.new(town_number: u64, x: Seat, o: Seat) -> Session {
-  Session { history: History.new(town_number), x, o }
+pub fn Session.new(take history: History, x: Seat, o: Seat, take file: cli.File?) -> Session {
+  Session { history, x, o, file }
 }
 
 fn Session.game(self) -> read Game { @history.game() }
@@ -48,7 +50,7 @@ pub fn Session.run(edit self) {
     show(@game())
     if @seat(@game().turn).depth is some(depth) {
       _ = Stdout.flush()  // The map should be seen while the computer thinks.
-      @play(@best_move(depth)) catch _ { panic("the computer only chooses allowed moves") }
+      @play(@best_move(depth)) catch Refusal(_) { panic("the computer only chooses allowed moves") }
     } else if @ask_for_move(edit input) is :stopped {
       return Console.print("The game is unfinished.")
     }
@@ -79,7 +81,7 @@ fn Session.ask_for_move(edit self, edit input: io.Reader) -> Outcome {
     match command {
       :play(_) | :preview(_) | :hint if is_over => Console.print(messages.how_to_play_on)
       :play(move) => {
-        @play(move) catch reason {
+        @play(move) catch Refusal(reason) {
           Console.print(messages.refusal(reason))
           continue
         }
@@ -92,13 +94,13 @@ fn Session.ask_for_move(edit self, edit input: io.Reader) -> Outcome {
           continue
         }
 
-        @history.back_to(number)
+        @back_to(number)
         return :changed
       }
       :back(number) if number > @history.moves.size => Console.print(messages.no_such_move)
       :back(number) if number == @history.moves.size => Console.print(messages.nothing_to_take_back)
       :back(number) => {
-        @history.back_to(number)
+        @back_to(number)
         return :changed
       }
       :hint => Console.print("Hint: {move_text(@best_move(hint_depth))}")
@@ -119,7 +121,20 @@ fn Session.ask_for_move(edit self, edit input: io.Reader) -> Outcome {
 
 fn Session.play(edit self, move: Move) {
   @history.play(move)
+  @save()
   Console.print(messages.report(@game(), move))
+}
+
+fn Session.back_to(edit self, number: Size) {
+  @history.back_to(number)
+  @save()
+}
+
+// The file is replaced in one step, so it's never left half written.
+pub fn Session.save(self) {
+  if @file is some(file) {
+    io.save(file.path(), SavedGame { history: @history, x: @x, o: @o }.text())
+  }
 }
 
 fn show(game: Game) {
