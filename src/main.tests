@@ -1,7 +1,10 @@
 // These tests run the real main on a simulated machine.
 // In town 1, X has h2, a4 and f7, and O has c2, h5 and a7.
 import random
-import server/scenarios { CommandResult, read_file, read_file_bytes, run_command, write_file }
+import server/scenarios {
+  CommandResult, becomes_true, check_all_or_nothing, read_file, read_file_bytes, run_command,
+  set_disk_fault, start_command, write_file,
+}
 import ./command { move_text }
 import ./examples { seen_at }
 import ./game { all_moves }
@@ -611,5 +614,119 @@ test "a file that's unfit gets only an error, and is left as it was" with scenar
     )
     expect_refused(file_of("{start}, {won_by_x}, a1"), "line 17: The game is already over.")
     expect_refused(file_of(start), "That game is in town 1, not town 2.", "--town 2")
+  })
+}
+
+const two_moves = "town 1\nX human\nO human\ndraw h3\nfold left 4\n"
+
+// A save that fails at its last sync leaves the new file, which a power cut may still turn back
+// into the old one. Either is allowed after a failed save, and a run that changes no move writes
+// nothing, so these two tests don't ask the second run to make it last.
+test "a kill, a power cut or a failing disk leaves the file from before a change or after it"
+    with scenarios {
+  (typed, options) = each(("b1", ""), ("back 1", ""), ("", "-x easy"))
+  with_program(() => {
+    write_file("g", two_moves)
+    check_all_or_nothing("--game g {options}", input: typed, second_run_lasts: false)
+  })
+}
+
+test "whatever fails, a new game's file is whole or isn't there" with scenarios {
+  with_program(() => check_all_or_nothing("--game g --town 1", second_run_lasts: false))
+}
+
+test "a failed save stops the program before the change is shown" with scenarios {
+  typed = each("b1", "undo", "back 0")
+  with_program(() => {
+    write_file("g", two_moves)
+    (turn, _) = kept("").cut_text("The game is unfinished.")
+    set_disk_fault(:full)
+    result = run_kept("{typed}, show")
+    expect result.exit_code == 2
+      and result.stdout == turn
+      and result.stderr.starts_with("streets: ")
+    expect read_file("g") == two_moves
+  })
+}
+
+test "the computer's move isn't shown either, if it can't be saved" with scenarios {
+  with_program(() => {
+    write_file("g", two_moves)
+    set_disk_fault(:full)
+    result = run_kept("", "-x easy")
+    expect result.exit_code == 2 and result.stdout.ends_with(" and has 2 folds.\n")
+    expect result.stdout.count("FLAT") == 1 and read_file("g") == two_moves
+  })
+}
+
+test "a file that can't be read or made gets only an error" with scenarios {
+  with_program(() => {
+    write_file("folder/g", two_moves)
+    result = run_command("--game {each("folder", "missing/g", "folder/g/g")}")
+    expect result.exit_code == 2 and result.stdout == "" and result.stderr.starts_with("streets: ")
+  })
+}
+
+test "a move that's been shown outlasts a kill" with scenarios {
+  with_program(() => {
+    process = start_command("--game g --town 1 -o easy")
+    process.type_text("h3\n")
+    expect becomes_true(1m, () => process.stdout().contains("O draws c4."))
+    process.signal(:kill)
+    expect read_file("g") == file_of("town 1, X human, O easy, draw h3, draw c4")
+  })
+}
+
+test "two runs on one file leave one whole game" with scenarios {
+  with_program(() => {
+    write_file("g", two_moves)
+    (first, second) = (start_command("--game g"), start_command("--game g"))
+    expect becomes_true(1m, () => [first, second].all(run => run.stdout().ends_with("to move:\n")))
+    for (run, typed) in [(first, "b1\nb2\nquit\n"), (second, "c1\nquit\n")] { run.type_text(typed) }
+    expect first.wait_for_exit(1m) == 0 and second.wait_for_exit(1m) == 0
+    left = read_file("g")
+    expect left == "{two_moves}draw b1\ndraw b2\n" or left == "{two_moves}draw c1\n"
+  })
+}
+
+test "after any moves and takings back, the file opens as the game that was left" (town: u64)
+    with scenarios {
+  options = each("-o human", "-o easy", "-x easy -o human")
+  var rng = random.new(town), typed = List<Text>()
+  for move in random_moves(town).first_items(rng.below(120)) {
+    typed.push(move)
+    if rng.below(12) == 0 {
+      typed.push(if rng.below(2) == 0 { "undo" } else { "back {rng.below(40)}" })
+    }
+  }
+
+  with_program(() => {
+    left = kept((typed + ["show", "moves", "layers"]).join(", "), "--town {town} {options}")
+    saved = read_file("g")
+    expect last_screen(kept("show, moves, layers")) == last_screen(left)
+    expect read_file("g") == saved
+  })
+}
+
+test "through a whole game, moves and look bring back what was printed at the time" (town: u64)
+    with scenarios {
+  moves = random_moves(town)
+  looks = List.filled_by(65, number => "look {number}")
+  with_program(() => {
+    said = answers((moves + ["moves"] + looks).join(", "), town)
+    made = said[1..moves.size + 1].filter(answer => answer.contains("FLAT"))
+    (listed, seen) = (said[moves.size + 1].lines(), said[moves.size + 2..])
+    expect listed.size == made.size
+    for at, answer in made {
+      // The first line reports the move. The last is the winner's, or else the allowed folds.
+      (lines, look) = (answer.lines(), seen[at + 1].lines())
+      expect seen[at + 1].starts_with(lines[1..lines.size - 1].join("\n"))
+      expect look.last() == "That was after move {at + 1}." and not seen[at + 1].contains("win")
+
+      counts = look[look.size - 2].words().list()
+      expect listed[at] == "{at + 1}. {lines[0]} Needs: X {counts[2]}, O {counts[10]}."
+    }
+
+    expect seen[made.size + 1..looks.size].all(answer => answer == "There's no such move.\n")
   })
 }
