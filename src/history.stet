@@ -8,6 +8,25 @@ pub type History {
   pub readonly games: List<Game>,  // The game after each number of moves, from 0.
 }
   claim @games.size == @moves.size + 1
+  // Every position comes from the town's start by moves that the rules allow, and none follows a
+  // win.
+  claim @games[0] == Game.new(Town.numbered(@town_number))
+  claim every at in 0..@moves.size { is_legal_step(@games[at], @moves[at], @games[at + 1]) }
+
+spec fn is_legal_step(before: Game, move: Move, after: Game) -> Bool {
+  opaque
+  before.victory() is none and before.after(move) returns next and next == after
+}
+
+// The town's number and the moves are all that a file has to keep, since they decide every
+// position.
+pub proof fn moves_decide_the_game(a: History, b: History, number: Size) {
+  require a.town_number == b.town_number and a.moves == b.moves and number <= a.moves.size
+
+  claim a.games[number] == b.games[number]
+
+  if number > 0 { moves_decide_the_game(a, b, number - 1) }
+}
 
 pub fn History.new(town_number: u64) -> History {
   History { town_number, moves: [], games: [Game.new(Town.numbered(town_number))] }
@@ -17,7 +36,17 @@ pub fn History.new(town_number: u64) -> History {
 pub fn History.game(self) -> read Game { @games[@moves.size] }
 
 pub fn History.play(edit self, move: Move) fails Refusal {
+  proved require @game().victory() is none
+
+  claim if succeeds {
+    @moves == old @moves + [move] and @town_number == old @town_number
+  }
+
+  claim if succeeds { @game() == (old self).game().after(move) }
+  claim if fails { identical(self, old self) }
+
   next = @game().after(move)
+  prove is_legal_step(@game(), move, next)
   @moves.push(move)
   @games.push(next)
 }
@@ -26,11 +55,20 @@ pub fn History.play(edit self, move: Move) fails Refusal {
 pub fn History.back_to(edit self, number: Size) {
   require number <= @moves.size
 
+  // The game is just as it stood then, with the folds that it had.
+  claim @moves == (old @moves)[..number] and @game() == (old @games)[number]
+  claim @town_number == old @town_number
+
   @moves.truncate(number)
   @games.truncate(number + 1)
 }
 
 // How many moves came before the last that one of these players made.
 pub fn History.before_last_move_of(self, players: [Player]) -> Size? {
+  claim if result is some(number) { number < @moves.size and players.has(@games[number].turn) }
+  claim every at in 0..@moves.size {
+    if players.has(@games[at].turn) { result is some(number) and number >= at }
+  }
+
   @games[..@moves.size].find_last_where(game => players.has(game.turn))
 }

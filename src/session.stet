@@ -69,7 +69,7 @@ fn Session.ask_for_move(edit self, edit input: io.Reader) -> Outcome {
   if not is_over { Console.print(messages.allowed_folds(@game())) }
   loop {
     // Whenever the player is asked again, as after `try`, `show` or a refusal, nothing has changed.
-    invariant identical(self, old self)
+    invariant identical(self, old self) and Session.save never called
 
     Console.print(if is_over { messages.game_over_prompt } else { messages.prompt(@game()) })
     line = input.read_line() else return :stopped
@@ -120,6 +120,15 @@ fn Session.ask_for_move(edit self, edit input: io.Reader) -> Outcome {
 }
 
 fn Session.play(edit self, move: Move) {
+  proved require @game().victory() is none
+
+  claim if succeeds { @game() == (old self).game().after(move) }
+
+  // A move is only told of once it has been saved.
+  claim before Console.print(_) {
+    last Session.save(saved) returned _ and saved.history.moves == old @history.moves + [move]
+  }
+
   @history.play(move)
   @save()
   Console.print(messages.report(@game(), move))
