@@ -25,7 +25,23 @@ const random_towns = 10_000
 // Why a file that could be read isn't carried on.
 data UnfitFile { file: cli.File, reason: Text }
 
+// A file is only ever written whole, and only from a game in play.
+claim never uses files except [files.read, io.save]
+claim never uses io.save except [Session.save]
+
 fn main() -> u8 {
+  // Without --game, no file is read or written.
+  claim before io.read(_, _) {
+    last cli.read<Options>(_, _, _, _, _) returned given and given.game is not none
+  }
+
+  claim before io.save(_, _, _) {
+    last cli.read<Options>(_, _, _, _, _) returned given and given.game is not none
+  }
+
+  // A file that's refused is left as it was.
+  claim if load failed _ { io.save never called }
+
   options = cli.read<Options>("streets") catch e { return cli.report(e) }
   var session = begin(options) catch e {
     return match e {

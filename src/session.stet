@@ -65,10 +65,20 @@ fn Session.ask_for_move(edit self, edit input: io.Reader) -> Outcome {
         and @game() == (old self).game().after(move))
   }
 
+  // Every change has been saved by the time that the next turn is shown.
+  claim if succeeds and result is :changed {
+    last Session.save(saved) returned _ and identical(saved, self)
+  }
+
+  claim if succeeds and result is :stopped {
+    identical(self, old self) and Session.save never called
+  }
+
   is_over = @game().victory() is not none
   if not is_over { Console.print(messages.allowed_folds(@game())) }
   loop {
-    // Whenever the player is asked again, as after `try`, `show` or a refusal, nothing has changed.
+    // Whenever the player is asked again, as after `try`, `show`, `moves`, `look` or a refusal,
+    // nothing has changed or been saved.
     invariant identical(self, old self) and Session.save never called
 
     Console.print(if is_over { messages.game_over_prompt } else { messages.prompt(@game()) })
@@ -141,6 +151,11 @@ fn Session.back_to(edit self, number: Size) {
 
 // The file is replaced in one step, so it's never left half written.
 pub fn Session.save(self) {
+  claim if succeeds and @file is not none {
+    last io.save(_, bytes, _) returned _
+      and bytes == SavedGame { history: @history, x: @x, o: @o }.text().bytes
+  }
+
   if @file is some(file) {
     io.save(file.path(), SavedGame { history: @history, x: @x, o: @o }.text())
   }
