@@ -6,6 +6,7 @@ Link your three landmarks first. On each turn, draw one street or spend one of y
     stet build                          # writes tmp/main
     tmp/main                            # you're X, against the computer, in a random town
     tmp/main --town 1 -x hard -o human  # each side is human, easy, medium or hard
+    tmp/main --game g.txt               # keep the game in g.txt, or carry on the one that's there
 
 ## Rules
 - Your streets connect when they share an edge on the flat map, even under a flap, and when one lies
@@ -24,7 +25,11 @@ Link your three landmarks first. On each turn, draw one street or spend one of y
 | `try fold left 4` | see what a move would do, and whether it would be shared or end the game |
 | `layers` | print every layer of the folded sheet |
 | `show` | print the maps, the counts and the allowed folds again |
-| `hint`, `undo`, `help`, `quit` | |
+| `undo` | take back a person's last move, and the computer's reply |
+| `moves` | list the moves so far, with the streets that each player then needed |
+| `look 3` | see the game as it stood after move 3. Move 0 is the start |
+| `back 3` | take back every move after move 3, with the folds that they spent |
+| `hint`, `help`, `quit` | |
 
 This game ends with a fold that lays X's landmark a4 on the street at h4:
 
@@ -51,22 +56,65 @@ This game ends with a fold that lays X's landmark a4 on the street at h4:
                                          d8  c8  b8  a8
 X joins: a4~h4
 X wins: [h2]-h3-h4~[a4]~h4-g4-f4-f5-f6-[f7]
+The game is over:
 ```
 
 `[X]` is a landmark, `x` a street, `+` a shared street, `·` open and `░` buried. A link is `━` if it's
 X's, `═` if it's O's and `─` if both can use it. On the folded sheet, `o/x` is a pile with an `o` on
 top of an `x`, and the top square is named below it.
 
+## Going back over a game
+`moves` prints a line for each move that still stands, and `look` and `back` take its number:
+
+    1. X draws h3. Needs: X 9, O 10.
+    2. O draws c4. Needs: X 10, O 9.
+
+After `back`, play goes on from there, even if it's the computer's turn.
+
+If a person plays either side, a win doesn't stop the program. At "The game is over:", `show` repeats
+the maps and the route, `moves` and `look` let you study the game, and `undo` or `back N` lets you play
+on. `quit` leaves. Two computers stop at the win.
+
+## Keeping a game
+`--game FILE` saves a new game at once, and again after every move and every taking back:
+
+    town 1
+    X human
+    O medium
+    draw h3
+    fold left 4
+
+If FILE exists, that game goes on, even a finished one, and `undo` reaches back through its moves. `-x`
+and `-o` replace the saved players. The file is rewritten only when the moves change.
+
+You can write a file by hand. Capitals, extra spaces, blank lines and Windows line ends are ignored, and
+a move may be in any form that the prompt takes. The program exits with 2, and leaves the file alone, if
+it can't be read, `--town` names another town, or a line is missing, isn't understood, is a refused move
+or follows a win:
+
+    streets: g.txt: line 6: e1 is buried, and can't be drawn on.
+
+A failed save also stops the program with 2. If that happens or the program is killed, the file is
+whole, from before that change or after it.
+
 ## What's proved
 - Every square is in the folded sheet exactly once, and the paper never tears.
 - A fold lays its flap down as a mirror image, with its layers reversed, and moves nothing else. It
   buries just what it covers, and a buried square stays buried.
-- No move breaks a connection, so a route that exists stays a route. (`undo` goes back to an earlier
-  position, and isn't a move.)
+- No move breaks a connection, so a route that exists stays a route. (`undo` and `back` go to an
+  earlier position, and aren't moves.)
 - A win is named, even in a preview, only with a continuous route through the winner's three
   landmarks. The check for a winner never misses such a route.
-- A line that's read as `try` or `show`, or that's refused, never changes the game. Only `undo`, or
-  the move that was read from the line, does.
+- A line that's read as `try`, `show`, `moves` or `look`, or that's refused, never changes the game or
+  its file. Only `undo`, `back` or the move that was read from the line does.
+- No file leads to a position that legal play couldn't reach. Every position in a game comes from its
+  town's start by moves that the rules allow, and no move follows a win.
+- A town's number and the moves decide every position. That a file's text gives back that number, those
+  moves and the players is only tested.
+- Going back to a move restores the game just as it stood then, folds included. That `undo` and `back`
+  ask for the right move is only tested.
+- With a file, a move is saved before it's reported, and a taking back before the next turn begins.
+- Without `--game`, no file is read or written. A file that's refused isn't written.
 - A street can be drawn on any square that's blank and not buried, and on no other. It changes only
   that square.
 - Each player starts with three folds, each fold costs its maker one, and none is made without one.
@@ -110,4 +158,10 @@ no town does is tested, by starting a game in all 1,304 that keep the distances 
   rules as a person's.
 - `undo`, also when it's repeated or the computer moved first, against a game of just the moves that
   still stand.
+- That a saved game opens as the game that was left, after every move of random games, and after random
+  takings back. That a bad file's error names its first bad line, and the right reason.
+- That the file is whole after a kill, a power cut or a failing disk at each step of a save, on a
+  simulated machine, and after real kills.
+- That `moves` and `look` bring back what was printed at the time, for every move of random games.
+- What each command does after a win.
 - That every number gives a town, the rest of reading commands, the turn loop and the other messages.
