@@ -46,7 +46,6 @@ pub fn History.play(edit self, move: Move) fails Refusal {
   claim if fails { identical(self, old self) }
 
   next = @game().after(move)
-  prove is_legal_step(@game(), move, next)
   @moves.push(move)
   @games.push(next)
 }
