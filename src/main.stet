@@ -25,8 +25,8 @@ const random_towns = 10_000
 // Why a file that could be read isn't carried on.
 data UnfitFile { file: cli.File, reason: Text }
 
-// A file is only ever written whole, and only from a game in play.
-claim never uses files except [files.read, io.save]
+// Apart from standard input, a file is only ever read or written whole, and only a session writes.
+claim never uses files except [io.read, io.save, io.stdin, io.Reader.read_line]
 claim never uses io.save except [Session.save]
 
 fn main() -> u8 {
@@ -37,6 +37,12 @@ fn main() -> u8 {
 
   claim before io.save(_, _, _) {
     last cli.read<Options>(_, _, _, _, _) returned given and given.game is not none
+  }
+
+  // With it, the game that's played is one that gets saved.
+  claim before Session.run(session) {
+    last cli.read<Options>(_, _, _, _, _) returned given
+      and (session.file is none) == (given.game is none)
   }
 
   // A file that's refused is left as it was.
