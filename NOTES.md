@@ -1,7 +1,11 @@
 # Notes
 
 ## Open questions about the spec
-None.
+- What if `--folds` gives a player fewer folds than they've already spent in the saved game? The ticket
+  says that the moves stand, but then that player would have folded more often than they're allowed,
+  and the next save would write a file that can't be opened (rules 6, 11 and 12). So the program exits
+  with 2, says how many they've spent, and leaves the file alone. To leave a player with none, give
+  just that number. The alternative is to raise the number to that unasked.
 
 ## Rules that must always hold
 1. Every square of the map is in the folded sheet exactly once.
@@ -13,7 +17,8 @@ None.
 4. No fold, and no other move, breaks a connection that's already made.
 5. Nobody draws on a square that's taken, or that has ever been covered. A buried square stays
    buried, even if a later fold turns it to the top.
-6. Nobody folds more often than they're allowed, the computer included.
+6. Nobody folds more often than they're allowed, the computer included. Each player has their own
+   number, and a fold that's taken back returns to the player who spent it.
 7. Both players always have a way left to link their landmarks, so every game ends with a winner.
    Nobody is cut off, even by a fold that would win.
 8. A street is shared only if the rival can't do without it. A fold is refused only if its maker has
@@ -47,9 +52,13 @@ None.
   is understood is told how to play on, even one that the rules would refuse.
 - A file's first three lines are the town, X and O, in that order. If the file ends before them, the
   error names the line after its last, so an empty file is refused at line 1. A bad line is reported
-  ahead of a `--town` that doesn't match. A byte-order mark at the start is ignored.
-- Players given by `-x` and `-o` reach an existing file only when its moves next change. That save
-  also puts a handwritten file in the exact form.
+  ahead of a `--town` that doesn't match, and that ahead of a `--folds` that's too low. A byte-order
+  mark at the start is ignored.
+- A file's `folds` line may have blank lines before it, and may say `3` or `3,3`, but has no space
+  beside its comma. One in another form or place gets the error of any line that isn't a move.
+- A file's moves are checked against its own numbers of folds, whatever `--folds` says.
+- What's given by `-x`, `-o` and `--folds` reaches an existing file only when its moves next change.
+  That save also puts a handwritten file in the exact form.
 - Two runs on one file don't see each other's moves. The file holds the whole game of whichever saved
   last.
 - The computer looks 1, 3 or 6 turns ahead at its three levels, and 4 for a hint. It tries every
