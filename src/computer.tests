@@ -1,3 +1,4 @@
+import ./allowance { Allowance }
 import ./examples { move, played }
 import ./town { Town }
 
@@ -46,9 +47,13 @@ fn outlook(game: Game, move: Move) -> Outlook? {
   if can_win_at_once(next) { :lost_next_turn } else { :still_open }
 }
 
-test "late in a game, it misses no win and allows none that it could stop" (seed: u64) {
+test "late in a game, it misses no win and allows none that it could stop" (
+  seed: u64,
+  allowance: Allowance,
+) {
   // The easy level's games end soon, with folds in hand and many moves to choose from.
-  var rng = random.new(seed), games: List<Game> = [], game = Game.new(Town.numbered(seed))
+  var rng = random.new(seed), games: List<Game> = []
+  var game = Game.new(Town.numbered(seed), allowance)
   while game.victory() is none {
     games.push(game)
     game = game.after(choose_move(game, 1, rng.next()))
@@ -86,7 +91,7 @@ test "pruning never costs the best move" {
   expect choices.find_where(choice => choice.move == chosen).map(at => scores[at]) == scores.max()
 }
 
-test "its moves are allowed, and finish a game in any town" (number: u64) {
-  var game = Game.new(Town.numbered(number))
+test "its moves are allowed, and finish a game in any town" (number: u64, allowance: Allowance) {
+  var game = Game.new(Town.numbered(number), allowance)
   while game.victory() is none { game = game.after(choose_move(game, 1, number)) }
 }

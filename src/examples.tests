@@ -1,5 +1,6 @@
 // Helpers that let tests write boards with the names of squares, or make them at random.
 import random
+import ./allowance { Allowance, three_each }
 import ./board { Board, Ink }
 import ./command { parse_move }
 import ./game { Game, Move }
@@ -56,15 +57,15 @@ pub fn scribbled_board(edit rng: random.Rng) -> Board {
 pub fn move(text: Str) -> Move { parse_move(text.words().list()) else panic("not a move") }
 
 // The game after some moves, such as "b1, fold top 2". X goes first.
-pub fn played(moves: Str, town: Town = corner_town()) -> Game {
-  var game = Game.new(town)
+pub fn played(moves: Str, town: Town = corner_town(), allowance: Allowance = three_each) -> Game {
+  var game = Game.new(town, allowance)
   for text in moves.split(',') { game = game.after(move(text)) }
   game
 }
 
 // The same, with every move and position kept.
-pub fn history_of(moves: Str, town_number: u64 = 1) -> History {
-  var history = History.new(town_number)
+pub fn history_of(moves: Str, town_number: u64 = 1, allowance: Allowance = three_each) -> History {
+  var history = History.new(town_number, allowance)
   for text in moves.split(',') { history.play(move(text)) }
   history
 }

@@ -1,4 +1,5 @@
 // The rules: whose turn it is, which moves are allowed, and who has won.
+import ./allowance { Allowance, FoldCount }
 import ./board { Board, Ink, keeps_connections }
 import ./distance { Contacts, streets_needed }
 import ./grid { Square, all_squares, side, square_count }
@@ -7,13 +8,9 @@ import ./sheet { Edge, Fold }
 import ./town { Player, Town }
 import ./way { has_way, way_lasts }
 
-pub const folds_each = 3
-
 pub type Move = draw(Square) | fold(Fold)
 pub type Refusal = taken(Square) | buried(Square) | no_folds_left | too_wide | cuts_off(Player)
 pub data Victory { winner: Player, route: List<Square> }
-
-type FoldCount = Int where 0 <= it <= folds_each
 
 pub type Game {
   pub readonly board: Board,
@@ -30,8 +27,9 @@ pub type Game {
     streets_needed(@board, @contacts, player) == @needs[Int(player)]
   }
 
-pub fn Game.new(town: Town) -> Game {
-  claim result.turn == :x and every player: Player { result.folds_left(player) == 3 }
+pub fn Game.new(town: Town, allowance: Allowance) -> Game {
+  claim result.turn == :x
+  claim result.folds_left(:x) == allowance.x and result.folds_left(:o) == allowance.o
 
   // A game starts in the town that it's given, on a flat sheet with nothing but the landmarks.
   claim result.board.town == town and every square: Square {
@@ -42,7 +40,7 @@ pub fn Game.new(town: Town) -> Game {
   board = Board.new(town)
   contacts = Contacts.of(board.sheet)
   needs = needs_of(board, contacts) catch _ { panic("a town's landmarks aren't walled in") }
-  Game { board, turn: :x, folds: [folds_each; 2], needs, contacts: Frozen.of(contacts) }
+  Game { board, turn: :x, folds: [allowance.x, allowance.o], needs, contacts: Frozen.of(contacts) }
 }
 
 pub fn Game.folds_left(self, player: Player) -> Size { @folds[Int(player)] }

@@ -1,4 +1,5 @@
 import random
+import ./allowance { three_each }
 import ./examples { inland_town, move, played, square }
 import ./grid { all_squares, steps_between }
 import ./messages
@@ -14,7 +15,7 @@ test "every town with its landmarks spread out starts with a way for both, and n
         town = Town { x_landmarks: [a, b, c] }
         if town.landmarks(:o).any(o => [a, b, c].any(x => steps_between(x, o) < 3)) { continue }
 
-        game = Game.new(town)
+        game = Game.new(town, three_each)
         expect game.streets_needed(:x) > 0 and game.streets_needed(:o) == game.streets_needed(:x)
         towns += 1
       }
@@ -41,6 +42,14 @@ test "a street needs an open square" {
 test "a fourth fold is refused" {
   game = played("fold left 1, e2, fold right 1, e3, fold top 1, d6", inland_town())
   expect game.after(move("fold bottom 1")) fails :no_folds_left
+}
+
+test "each player can fold as often as their own number, and no more" {
+  moves = "fold right 4, fold top 1, fold bottom 1, e6, fold top 1, g6"
+  game = played(moves, Town.numbered(23), Allowance { x: 4, o: 1 })
+  expect game.folds_left(:x) == 1 and game.folds_left(:o) == 0
+  expect game.after(move("fold bottom 1")).folds_left(:x) == 0
+  expect game.after(move("e5")).after(move("fold bottom 1")) fails :no_folds_left
 }
 
 test "a flap that's wider than the rest is refused" {
@@ -116,12 +125,15 @@ fn could_still_win(take board: Board, player: Player) -> Bool {
   find_route(board, player) is not none
 }
 
-test "a random game keeps a way open for both players, and ends with a winner" (seed: u64) {
-  var rng = random.new(seed), game = Game.new(Town.numbered(seed)), turns = 0
+test "a random game keeps a way open for both players, and ends with a winner" (
+  seed: u64,
+  allowance: Allowance,
+) {
+  var rng = random.new(seed), game = Game.new(Town.numbered(seed), allowance), turns = 0
   while game.victory() is none {
     game = random_turn(game, edit rng)
     turns += 1
-    expect turns <= 58 + 2 * folds_each
+    expect turns <= 58 + allowance.x + allowance.o
 
     for player in Player.all {
       expect could_still_win(game.board, player)
@@ -163,8 +175,11 @@ fn expect_ending_as_help_says(game: Game, move: Move) {
   if view.route_text(next.board, victory.route).has('~') { expect_in_help("~ is a step") }
 }
 
-test "however a random game could end on its last turn, help has said so" (seed: u64) {
-  var rng = random.new(seed), game = Game.new(Town.numbered(seed))
+test "however a random game could end on its last turn, help has said so" (
+  seed: u64,
+  allowance: Allowance,
+) {
+  var rng = random.new(seed), game = Game.new(Town.numbered(seed), allowance)
   loop {
     next = random_turn(game, edit rng)
     if next.victory() is not none { break }
@@ -199,8 +214,11 @@ fn expect_fair_answer(game: Game, move: Move) {
   }
 }
 
-test "in a random game, no street is shared and no fold refused without its reason" (seed: u64) {
-  var rng = random.new(seed), game = Game.new(Town.numbered(seed))
+test "in a random game, no street is shared and no fold refused without its reason" (
+  seed: u64,
+  allowance: Allowance,
+) {
+  var rng = random.new(seed), game = Game.new(Town.numbered(seed), allowance)
   while game.victory() is none {
     for _ in 0..4 {
       expect_fair_answer(game, all_moves[rng.below(all_moves.size)])

@@ -1,16 +1,18 @@
 // The moves that still stand in a game, and the position after each.
+import ./allowance { Allowance }
 import ./game { Game, Move, Refusal }
 import ./town { Player, Town }
 
 pub type History {
   pub readonly town_number: u64,
+  pub readonly allowance: Allowance,
   pub readonly moves: List<Move>,
   pub readonly games: List<Game>,  // The game after each number of moves, from 0.
 }
   claim @games.size == @moves.size + 1
   // Every position comes from the town's start by moves that the rules allow, and none follows a
   // win.
-  claim @games[0] == Game.new(Town.numbered(@town_number))
+  claim @games[0] == Game.new(Town.numbered(@town_number), @allowance)
   claim every at in 0..@moves.size { is_legal_step(@games[at], @moves[at], @games[at + 1]) }
 
 spec fn is_legal_step(before: Game, move: Move, after: Game) -> Bool {
@@ -18,18 +20,20 @@ spec fn is_legal_step(before: Game, move: Move, after: Game) -> Bool {
   before.victory() is none and before.after(move) returns next and next == after
 }
 
-// The town's number and the moves are all that a file has to keep, since they decide every
-// position.
+// The town's number, the allowance and the moves are all that a file has to keep, since they decide
+// every position.
 pub proof fn moves_decide_the_game(a: History, b: History, number: Size) {
-  require a.town_number == b.town_number and a.moves == b.moves and number <= a.moves.size
+  require a.town_number == b.town_number and a.allowance == b.allowance
+  require a.moves == b.moves and number <= a.moves.size
 
   claim a.games[number] == b.games[number]
 
   if number > 0 { moves_decide_the_game(a, b, number - 1) }
 }
 
-pub fn History.new(town_number: u64) -> History {
-  History { town_number, moves: [], games: [Game.new(Town.numbered(town_number))] }
+pub fn History.new(town_number: u64, allowance: Allowance) -> History {
+  start = Game.new(Town.numbered(town_number), allowance)
+  History { town_number, allowance, moves: [], games: [start] }
 }
 
 // The game as it stands.
@@ -39,7 +43,9 @@ pub fn History.play(edit self, move: Move) fails Refusal {
   proved require @game().victory() is none
 
   claim if succeeds {
-    @moves == old @moves + [move] and @town_number == old @town_number
+    @moves == old @moves + [move]
+      and @town_number == old @town_number
+      and @allowance == old @allowance
   }
 
   claim if succeeds { @game() == (old self).game().after(move) }
@@ -56,7 +62,7 @@ pub fn History.back_to(edit self, number: Size) {
 
   // The game is just as it stood then, with the folds that it had.
   claim @moves == (old @moves)[..number] and @game() == (old @games)[number]
-  claim @town_number == old @town_number
+  claim @town_number == old @town_number and @allowance == old @allowance
 
   @moves.truncate(number)
   @games.truncate(number + 1)

@@ -1,10 +1,12 @@
+import ./allowance { three_each }
 import ./examples { history_of, move }
 
 test "a history has the game after each of its moves" {
   history = history_of("h3, fold left 4")
   expect history.moves == [move("h3"), move("fold left 4")]
   expect history.games.map(game => game.folds_left(:o)) == [3, 3, 2]
-  expect history.game() == Game.new(Town.numbered(1)).after(move("h3")).after(move("fold left 4"))
+  start = Game.new(Town.numbered(1), three_each)
+  expect history.game() == start.after(move("h3")).after(move("fold left 4"))
 }
 
 test "a refused move isn't recorded" {
@@ -18,7 +20,15 @@ test "going back leaves no trace of the later moves" {
   history.back_to(1)
   expect history == history_of("h3")
   history.back_to(0)
-  expect history == History.new(1)
+  expect history == History.new(1, three_each)
+}
+
+test "a fold that's taken back returns to the player who spent it" {
+  var history = history_of("fold right 4, fold top 1", 23, Allowance { x: 4, o: 1 })
+  for (number, x, o) in [(2, 3, 0), (1, 3, 1), (0, 4, 1)] {
+    history.back_to(number)
+    expect history.game().folds_left(:x) == x and history.game().folds_left(:o) == o
+  }
 }
 
 test "each player's last move is found" {

@@ -1,6 +1,7 @@
 import cli
 import io
 import system
+import ./allowance { three_each }
 import ./history { History }
 import ./messages
 import ./saved_game { SavedGame }
@@ -72,7 +73,7 @@ fn begin(options: Options) -> Session {
 
   town_number = options.town else u64(Random.below(random_towns))
   session = Session.new(
-    History.new(town_number),
+    History.new(town_number, three_each),
     options.x else :human,
     options.o else :medium,
     options.game,

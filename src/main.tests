@@ -145,6 +145,10 @@ test "show, help and quit" with scenarios {
   })
 }
 
+test "help names no number of folds" with scenarios {
+  with_program(() => expect last_answer("help").contains("\nor spend one of your folds.\n"))
+}
+
 test "help's rules end with who wins, and what ~ means" with scenarios {
   last_rules = """
     - Nobody can be cut off. A street that would do that is shared by both players,

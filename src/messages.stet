@@ -1,7 +1,7 @@
 // What the program says to the players.
 import ./board { Board }
 import ./command { move_text }
-import ./game { Game, Move, Refusal, Victory, all_moves, folds_each }
+import ./game { Game, Move, Refusal, Victory, all_moves }
 import ./grid { square_name }
 import ./history { History }
 import ./route { is_route }
@@ -22,7 +22,7 @@ pub fn welcome(town_number: u64) -> Text {
 pub fn help() -> Text {
   """
     Link your three landmarks before your rival does. On your turn, draw one street
-    or spend one of your {folds_each} folds.
+    or spend one of your folds.
     - Your streets connect when they share an edge on the flat map, even under a
       flap, and when one lies directly on the other.
     - A fold turns over up to half of the sheet. What it covers is buried for good.

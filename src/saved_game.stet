@@ -1,4 +1,5 @@
 // The text of a game's file: the town, the players and then the moves, with a line for each.
+import ./allowance { three_each }
 import ./command { move_text, parse_command }
 import ./game { Refusal }
 import ./history { History }
@@ -24,7 +25,7 @@ pub fn SavedGame.parse(text: Str) -> SavedGame fails BadLine {
   x = lines.seat_of(:x) else fail lines.bad(:no_seat(:x))
   o = lines.seat_of(:o) else fail lines.bad(:no_seat(:o))
 
-  var history = History.new(town_number)
+  var history = History.new(town_number, three_each)
   while lines.next() is some(line) {
     if history.game().victory() is not none { fail lines.bad(:after_win) }
     some(:play(move)) = parse_command(line) else fail lines.bad(:not_a_move)

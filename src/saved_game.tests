@@ -53,7 +53,7 @@ test "nothing but blank lines may follow a win" {
 }
 
 test "a game reads back as it was, after every move" (town: u64, x: Seat, o: Seat) {
-  var saved = SavedGame { history: History.new(town), x, o }, rng = random.new(town)
+  var saved = SavedGame { history: History.new(town, three_each), x, o }, rng = random.new(town)
   loop {
     expect SavedGame.parse(saved.text()) == saved
     if saved.history.game().victory() is not none { break }
@@ -66,7 +66,7 @@ test "a game reads back as it was, after every move" (town: u64, x: Seat, o: Sea
 }
 
 test "a file of random moves is refused just where the rules stop it" (town: u64) {
-  var game = Game.new(Town.numbered(town)), rng = random.new(town)
+  var game = Game.new(Town.numbered(town), three_each), rng = random.new(town)
   var lines = "town {town},X human,O easy", number = 4
   loop {
     move = all_moves[rng.below(all_moves.size)]
