@@ -10,3 +10,16 @@ pub const three_each = Allowance { x: 3, o: 3 }
 pub fn Allowance.given_to(self, player: Player) -> FoldCount {
   if player is :x { @x } else { @o }
 }
+
+pub Allowance is Shown {
+  fn text(self) -> Text { "{@x},{@o}" }
+}
+
+// Reads "4,1" as X's number and then O's, or "2" as both.
+pub fn parse_allowance(text: Str) -> Allowance? {
+  match text.bytes {
+    [both] => Allowance { x: try both.to_digit(10), o: try both.to_digit(10) }
+    [x, ',', o] => Allowance { x: try x.to_digit(10), o: try o.to_digit(10) }
+    else => none
+  }
+}

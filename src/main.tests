@@ -621,6 +621,19 @@ test "a file that's unfit gets only an error, and is left as it was" with scenar
   })
 }
 
+test "a file's own numbers of folds are played by, and kept" with scenarios {
+  with_program(() => {
+    write_file("g", file_of("town 1, X human, O human, folds 1, fold left 4"))
+    expect kept("c4")
+      .contains("X needs 7 streets and has 0 folds. O needs 5 streets and has 1 fold.")
+    expect read_file("g") == file_of("town 1, X human, O human, folds 1,1, fold left 4, draw c4")
+    expect_refused(
+      file_of("town 23, X human, O human, folds 1,3, fold right 4, fold top 1, fold bottom 1"),
+      "line 7: You have no folds left.",
+    )
+  })
+}
+
 const two_moves = "town 1\nX human\nO human\ndraw h3\nfold left 4\n"
 
 // A save that fails at its last sync leaves the new file, which a power cut may still turn back

@@ -1,5 +1,6 @@
-// The text of a game's file: the town, the players and then the moves, with a line for each.
-import ./allowance { three_each }
+// The text of a game's file: the town, the players, their folds and then the moves, with a line for
+// each.
+import ./allowance { Allowance, parse_allowance, three_each }
 import ./command { move_text, parse_command }
 import ./game { Refusal }
 import ./history { History }
@@ -13,6 +14,7 @@ pub data BadLine { number: Int, problem: Problem }
 
 pub fn SavedGame.text(self) -> Text {
   var text = "town {@history.town_number}\nX {@x.name}\nO {@o.name}\n"
+  if @history.allowance != three_each { text.add("folds {@history.allowance}\n") }
   for move in @history.moves { text.add("{move_text(move)}\n") }
   text
 }
@@ -24,8 +26,9 @@ pub fn SavedGame.parse(text: Str) -> SavedGame fails BadLine {
   town_number = lines.value_of("town")?.to_u64() else fail lines.bad(:no_town)
   x = lines.seat_of(:x) else fail lines.bad(:no_seat(:x))
   o = lines.seat_of(:o) else fail lines.bad(:no_seat(:o))
+  allowance = lines.allowance() else three_each
 
-  var history = History.new(town_number, three_each)
+  var history = History.new(town_number, allowance)
   while lines.next() is some(line) {
     if history.game().victory() is not none { fail lines.bad(:after_win) }
     some(:play(move)) = parse_command(line) else fail lines.bad(:not_a_move)
@@ -58,5 +61,13 @@ fn Lines.value_of(edit self, label: Str) -> Text? {
 }
 
 fn Lines.seat_of(edit self, player: Player) -> Seat? { Seat.from_name(try @value_of(player.name)) }
+
+// The line of folds may be left out, so any other line is left to be read as a move.
+fn Lines.allowance(edit self) -> Allowance? {
+  var ahead = self
+  allowance = try parse_allowance(try ahead.value_of("folds"))
+  self = ahead
+  allowance
+}
 
 fn Lines.bad(self, problem: Problem) -> BadLine { BadLine { number: @number, problem } }

@@ -20,6 +20,33 @@ test "capitals, spaces, blank lines, Windows line ends and a move's form make no
   expect SavedGame.parse(text) == example_game()
 }
 
+const uneven = "town 1\nX human\nO medium\nfolds 4,1\ndraw h3\nfold left 4\n"
+
+fn example_with(allowance: Allowance) -> SavedGame {
+  SavedGame { ..example_game(), history: history_of("h3, fold left 4", 1, allowance) }
+}
+
+test "both numbers of folds are written after O, unless both are 3" {
+  for (x, o) in [(4, 1), (2, 2), (3, 9), (0, 3)] {
+    expect example_with(Allowance { x, o }).text() == uneven.replace("4,1", "{x},{o}")
+  }
+}
+
+test "a handwritten line of folds may have one number, and may say 3" {
+  expect SavedGame.parse(uneven) == example_with(Allowance { x: 4, o: 1 })
+  expect SavedGame.parse(uneven.replace("folds 4,1", "\r\n FOLDS  2 \r"))
+    == example_with(Allowance { x: 2, o: 2 })
+  expect SavedGame.parse(uneven.replace("4,1", each("3", "3,3"))) == example_game()
+}
+
+test "a line of folds in another form is a bad line" {
+  rest = each("", " 10", " 04", " -1", " 4,", " 4 1", " 4, 1", " 4,1,2", " 4,1 h3", "4,1")
+  expect SavedGame.parse(uneven.replace(" 4,1", rest)) fails BadLine {
+    number: 4,
+    problem: :not_a_move,
+  }
+}
+
 // Where and why a file is refused. The lines are given with commas between them.
 fn first_bad_line(lines: Str) -> (Int, Problem)? {
   _ = SavedGame.parse(lines.replace(",", "\n")) catch bad { return (bad.number, bad.problem) }
@@ -46,14 +73,29 @@ test first_bad_line {
   "town 1,X human,O human,,fold left 4,draw e1,draw z9," => (6, :refused(:buried(square("e1"))))
 }
 
+test first_bad_line {
+  "folds 2,town 1,X human,O human"             => (1, :no_town)
+  "town 1,folds 2,X human,O human"             => (2, :no_seat(:x))
+  "town 1,X human,folds 2,O human"             => (3, :no_seat(:o))
+  "town 1,X human,O human,folds 2"             => none
+  "town 1,X human,O human,,folds 2,,folds 2"   => (7, :not_a_move)
+  "town 1,X human,O human,h3,folds 2"          => (5, :not_a_move)
+  "town 1,X human,O human,folds 0,fold left 4" => (5, :refused(:no_folds_left))
+}
+
 test "nothing but blank lines may follow a win" {
   won = "town 1,X human,O human,h3,b7,h4,c7,g4,c6,f4,c5,f5,c4,f6,d6,fold left 4,"
   expect first_bad_line("{won}, ,") is none
   expect first_bad_line("{won}{each("a1", "h3", "back 0")},") == (17, :after_win)
 }
 
-test "a game reads back as it was, after every move" (town: u64, x: Seat, o: Seat) {
-  var saved = SavedGame { history: History.new(town, three_each), x, o }, rng = random.new(town)
+test "a game reads back as it was, after every move" (
+  town: u64,
+  x: Seat,
+  o: Seat,
+  folds: Allowance,
+) {
+  var saved = SavedGame { history: History.new(town, folds), x, o }, rng = random.new(town)
   loop {
     expect SavedGame.parse(saved.text()) == saved
     if saved.history.game().victory() is not none { break }
@@ -90,7 +132,7 @@ test "a file of random moves is refused just where the rules stop it" (town: u64
 }
 
 test "a damaged file is refused at the damage or later, or is a game" (position: u8, byte: u8?) {
-  var bytes = copy example.bytes
+  var bytes = copy each(example, uneven).bytes
   at = Int(position) % bytes.size
   if byte is some(other) { bytes[at] = other } else { bytes.truncate(at) }
   saved = SavedGame.parse(bytes.utf8_lossy()) catch bad {
