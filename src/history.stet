@@ -68,6 +68,24 @@ pub fn History.back_to(edit self, number: Size) {
   @games.truncate(number + 1)
 }
 
+// A player has already made more folds than they were to be given.
+pub data Overspent { player: Player, spent: Int }
+
+// The same moves, as if the game had begun with another allowance.
+pub fn History.with_allowance(self, allowance: Allowance) -> History fails Overspent {
+  for player in Player.all {
+    spent = @allowance.given_to(player) - @game().folds_left(player)
+    if spent > allowance.given_to(player) { fail Overspent { player, spent } }
+  }
+
+  var history = History.new(@town_number, allowance)
+  for move in @moves {
+    history.play(move) catch _ { panic("a move stands if there are folds enough for it") }
+  }
+
+  history
+}
+
 // How many moves came before the last that one of these players made.
 pub fn History.before_last_move_of(self, players: [Player]) -> Size? {
   claim if result is some(number) { number < @moves.size and players.has(@games[number].turn) }

@@ -1,5 +1,7 @@
+import random
 import ./allowance { three_each }
 import ./examples { history_of, move }
+import ./game { all_moves }
 
 test "a history has the game after each of its moves" {
   history = history_of("h3, fold left 4")
@@ -36,4 +38,51 @@ test "each player's last move is found" {
   expect history.before_last_move_of([:x]) == 2 and history.before_last_move_of([:o]) == 1
   expect history.before_last_move_of([:x, :o]) == 2
   expect history_of("h3").before_last_move_of([:o]) is none
+}
+
+// X folds twice, and O once.
+const three_folds = "fold right 4, fold top 1, fold bottom 1, e6"
+
+test "the folds that were spent count against a new allowance, in every position" {
+  history = history_of(three_folds, 23).with_allowance(Allowance { x: 2, o: 9 })
+  expect history.games.map(game => game.folds_left(:x)) == [2, 1, 1, 0, 0]
+  expect history.games.map(game => game.folds_left(:o)) == [9, 9, 8, 8, 8]
+  expect history.with_allowance(three_each) == history_of(three_folds, 23)
+}
+
+test "nobody can be given fewer folds than they've spent" {
+  history = history_of(three_folds, 23)
+  expect history.with_allowance(Allowance { x: 1, o: 1 }) fails Overspent { player: :x, spent: 2 }
+  expect history.with_allowance(Allowance { x: 9, o: 0 }) fails Overspent { player: :o, spent: 1 }
+}
+
+test "a new allowance changes only the counts of a random game, or is too low" (
+  town: u64,
+  first: Allowance,
+  second: Allowance,
+) {
+  var history = History.new(town, first), rng = random.new(town)
+  var made: List<[Int; 2]> = [[0, 0]]  // How many folds X and O had made, after each move.
+  moves = all_moves + all_moves.filter(move => move is :fold(_)).flat_map(fold => [fold; 8])
+  for _ in 0..rng.below(600) {
+    if history.game().victory() is not none { break }
+    (next, number) = (moves[rng.below(moves.size)], history.moves.size)
+    history.play(next) catch _ { continue }
+    made.push(made[number])
+    if next is :fold(_) { made[number + 1][number % 2] += 1 }
+  }
+
+  [by_x, by_o] = made[made.size - 1]
+  if by_x > second.x or by_o > second.o {
+    expect history.with_allowance(second) fails Overspent { .. }
+    return
+  }
+
+  changed = history.with_allowance(second)
+  expect changed.moves == history.moves and changed.allowance == second
+  for at, game in changed.games {
+    expect game.board == history.games[at].board and game.turn == history.games[at].turn
+    expect game.folds_left(:x) == second.x - made[at][0]
+    expect game.folds_left(:o) == second.o - made[at][1]
+  }
 }
