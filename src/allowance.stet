@@ -15,6 +15,12 @@ pub Allowance is Shown {
   fn text(self) -> Text { "{@x},{@o}" }
 }
 
+pub Allowance is FromText {
+  misfit = "must be one digit, or two with a comma between them, as in 4,1"
+
+  fn read(text: Str) -> Allowance? { parse_allowance(text) }
+}
+
 // Reads "4,1" as X's number and then O's, or "2" as both.
 pub fn parse_allowance(text: Str) -> Allowance? {
   match text.bytes {

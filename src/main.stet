@@ -1,7 +1,7 @@
 import cli
 import io
 import system
-import ./allowance { three_each }
+import ./allowance { Allowance, three_each }
 import ./history { History }
 import ./messages
 import ./saved_game { SavedGame }
@@ -10,14 +10,15 @@ import ./session { Session }
 
 // Streets Across the Fold: link your three landmarks on a map that folds.
 data Options {
-  town: u64?,       // which town to play in, if not a random one
-  x: Seat?,         // who plays X, and moves first; human by default in a new game
-  o: Seat?,         // who plays O; medium by default in a new game
-  game: cli.File?,  // keep the game in FILE, and carry it on if that exists
+  town: u64?,         // which town to play in, if not a random one
+  x: Seat?,           // who plays X, and moves first; human by default in a new game
+  o: Seat?,           // who plays O; medium by default in a new game
+  folds: Allowance?,  // starting folds, as in 4,1, or 2 for both; 3 by default in a new game
+  game: cli.File?,    // keep the game in FILE, and carry it on if that exists
 }
 
 Options is cli.Cli {
-  town as "--town NUMBER", x as "-x", o as "-o", game as "--game FILE"
+  town as "--town NUMBER", x as "-x", o as "-o", folds as "--folds X,O", game as "--game FILE"
 }
 
 // A random town's number is short enough to type in again.
@@ -65,7 +66,7 @@ fn main() -> u8 {
 
 // Nothing is printed until the file has been read, or the new game saved.
 fn begin(options: Options) -> Session {
-  if options.game is some(file) and load(file, options.town) is some(saved) {
+  if options.game is some(file) and load(file, options.town, options.folds) is some(saved) {
     Console.print(messages.welcome(saved.history.town_number))
     Console.print("Carrying on after move {saved.history.moves.size}.")
     return Session.new(saved.history, options.x else saved.x, options.o else saved.o, file)
@@ -73,7 +74,7 @@ fn begin(options: Options) -> Session {
 
   town_number = options.town else u64(Random.below(random_towns))
   session = Session.new(
-    History.new(town_number, three_each),
+    History.new(town_number, options.folds else three_each),
     options.x else :human,
     options.o else :medium,
     options.game,
@@ -83,8 +84,9 @@ fn begin(options: Options) -> Session {
   session
 }
 
-// Returns none if there's no such file.
-fn load(file: cli.File, wanted_town: u64?) -> SavedGame? {
+// Returns none if there's no such file. The file has to be a legal game by its own numbers of
+// folds, before `folds` replaces them.
+fn load(file: cli.File, wanted_town: u64?, folds: Allowance?) -> SavedGame? {
   bytes = io.read(file.path()) catch io.Error { reason: :missing, .. } { return none }
   saved = SavedGame.parse(bytes.utf8_lossy()) catch bad {
     fail UnfitFile { file, reason: messages.bad_line(bad) }
@@ -95,5 +97,10 @@ fn load(file: cli.File, wanted_town: u64?) -> SavedGame? {
     fail UnfitFile { file, reason: "That game is in town {town}, not town {wanted}." }
   }
 
-  saved
+  allowance = folds else return saved
+  history = saved.history.with_allowance(allowance) catch overspent {
+    fail UnfitFile { file, reason: messages.overspent(overspent) }
+  }
+
+  SavedGame { ..saved, history }
 }

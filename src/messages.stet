@@ -3,7 +3,7 @@ import ./board { Board }
 import ./command { move_text }
 import ./game { Game, Move, Refusal, Victory, all_moves }
 import ./grid { square_name }
-import ./history { History }
+import ./history { History, Overspent }
 import ./route { is_route }
 import ./saved_game { BadLine }
 import ./town { Player }
@@ -151,4 +151,9 @@ pub fn bad_line(bad: BadLine) -> Text {
   }
 
   "line {bad.number}: {reason}"
+}
+
+pub fn overspent(problem: Overspent) -> Text {
+  spent = problem.spent.with_noun("fold", "folds")
+  "{problem.player.title} has already spent {spent} in that game, and can't be given fewer."
 }
