@@ -35,7 +35,7 @@ pub fn fold(edge: Edge, width: FlapWidth) -> Fold { Fold { edge, width } }
 // A width that a flat sheet allows. Generated folds use it, or most would be refused.
 pub type NarrowWidth = Int where 1 <= it <= 4
 
-// A board with up to three folds, which may be anything from empty to full.
+// A board with up to 14 folds, which may be anything from empty to full.
 pub fn scribbled_board(edit rng: random.Rng) -> Board {
   var board = Board.new(Town.numbered(rng.next()))
   inks: List<Ink> = [:street(:x), :street(:x), :street(:x), :street(:o), :shared_street]
@@ -46,7 +46,8 @@ pub fn scribbled_board(edit rng: random.Rng) -> Board {
     }
   }
 
-  for _ in 0..rng.below(4) {
+  // Half of the boards have three at most, since more leave few squares open.
+  for _ in 0..rng.below(if rng.below(2) == 0 { 4 } else { 40 }) {
     next = fold(Edge.all[rng.below(4)], 1 + rng.below(4))
     if board.sheet.outline.allows(next) { board = board.folded(next) }
   }

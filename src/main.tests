@@ -52,16 +52,21 @@ fn random_moves(seed: u64) -> List<Text> {
   moves.map(move => move_text(move))
 }
 
-test "people who type at random get a fair game, and a true route" (town: u64) with scenarios {
+test "people who type at random get a fair game, and a true route" (town: u64, folds: Allowance)
+    with scenarios {
   with_program(() => {
-    parts = transcript(random_moves(town).join(", "), town: town).split_text(game_over).list()
-    expect_fair_game(parts[0])
+    printed = transcript(random_moves(town).join(", "), "-o human --folds {folds}", town)
+    parts = printed.split_text(game_over).list()
+    expect_fair_game(parts[0], folds)
     expect parts.last() == "" and parts[1..parts.size - 1].all(part => part == play_on)
   })
 }
 
-test "computers play a fair game, which ends with a true route" (town: u64) with scenarios {
-  with_program(() => expect_fair_game(transcript("", "-x easy -o easy", town)))
+test "computers play a fair game, which ends with a true route" (town: u64, folds: Allowance)
+    with scenarios {
+  with_program(() => {
+    expect_fair_game(transcript("", "-x easy -o easy --folds {folds}", town), folds)
+  })
 }
 
 test "a move that's refused says why, and costs no turn" with scenarios {
@@ -862,5 +867,35 @@ test "--folds can leave a player with none, but can't go below what they've spen
     expect_refused(file, "That game is in town 23, not town 2.", "--folds 0 --town 2")
     expect folds_shown(kept("e6", "--folds 2,1")) == "0,0 0,0"
     expect folds_shown(kept("undo, undo, undo, undo")) == "0,0 0,0 1,0 1,1 2,1"
+  })
+}
+
+test "whatever --folds says each time, the game that's left opens again" (
+  town: u64,
+  given: [Allowance; 3],
+) with scenarios {
+  with_program(() => {
+    var rng = random.new(town)
+    _ = kept("", "--town {town} -o human")
+    for folds in given {
+      before = read_file("g") else panic("no file")
+      typed = random_moves(rng.next()).first_items(rng.below(60)).join(", ")
+      result = run_kept("{typed}, back {rng.below(20)}, show, moves", "--folds {folds}")
+
+      // The moves are the file's last lines, and X makes the first.
+      moves = before.lines()[3..].filter(line => not line.starts_with("folds "))
+      var spent = [0, 0]
+      for at, move in moves {
+        if move.starts_with("fold ") { spent[at % 2] += 1 }
+      }
+
+      if spent[0] > folds.x or spent[1] > folds.o {
+        expect result.exit_code == 2 and result.stdout == "" and read_file("g") == before
+      } else {
+        expect result.exit_code == 0
+        options = if read_file("g") == before { "--folds {folds}" } else { "" }
+        expect last_screen(kept("show, moves", options)) == last_screen(result.stdout)
+      }
+    }
   })
 }

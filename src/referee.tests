@@ -1,9 +1,11 @@
 // Follows a whole game from what's printed alone, on the model of paper, as an onlooker would.
+import ./allowance { Allowance }
 import ./examples { fold, seen_at }
 import ./paper { Paper, are_neighbors, name_of }
 import ./sheet { Edge }
 
 type Referee {
+  allowance: Allowance,
   paper: Paper = Paper.flat(),
   marks: List<Text> = List.filled(64, ""),  // As on the map, but empty for a blank square.
   turns: Int = 0,
@@ -11,8 +13,8 @@ type Referee {
 }
 
 // Expects that every move kept the rules, and that the last line is a true route.
-pub fn expect_fair_game(printed: Str) {
-  var referee = Referee {}
+pub fn expect_fair_game(printed: Str, allowance: Allowance) {
+  var referee = Referee { allowance }
   lines = printed.lines()
   for line in lines[..lines.size - 1] {
     match line.words().list() {
@@ -39,7 +41,10 @@ fn square_named(name: Str) -> Int {
   panic("not a square")
 }
 
-fn Referee.folds_left(self, player: Str) -> Int { 3 - @folders.count(folder => folder == player) }
+fn Referee.folds_left(self, player: Str) -> Int {
+  given = if player == "X" { @allowance.x } else { @allowance.o }
+  given - @folders.count(folder => folder == player)
+}
 
 // The first map says where the landmarks are, and each later one has to match the moves.
 fn Referee.read_flat_row(edit self, row: Int, line: Str) {

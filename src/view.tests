@@ -71,7 +71,8 @@ test "the layers name every square exactly once" (folds: List<(Edge, NarrowWidth
 // A board, and a model of what should be seen of it. A blank square's mark is empty.
 data Scene { board: Board, paper: Paper, marks: List<Text> }
 
-// One scene for each number of folds that a game can have, with more streets drawn on each.
+// One scene after each fold, with more streets drawn on each, until the sheet is a single pile.
+// That takes from 6 to 14 folds.
 fn random_scenes(seed: u64) -> List<Scene> {
   town = Town.numbered(seed)
   var scene = Scene { board: Board.new(town), paper: Paper.flat(), marks: List.filled(64, "") }
@@ -79,13 +80,12 @@ fn random_scenes(seed: u64) -> List<Scene> {
   for landmark in town.landmarks(:o) { scene.marks[landmark] = "O" }
 
   var rng = random.new(seed), scenes = List<Scene>()
-  for folds in 0..=6 {
-    if folds > 0 { scene.fold_at_random(edit rng) }
+  loop {
     for _ in 0..rng.below(50) { scene.draw_at_random(edit rng) }
     scenes.push(scene)
+    if scene.paper.piles().size == 1 { return scenes }
+    scene.fold_at_random(edit rng)
   }
-
-  scenes
 }
 
 fn Scene.draw_at_random(edit self, edit rng: random.Rng) {
