@@ -23,6 +23,14 @@ pub Allowance is FromText {
 
 // Reads "4,1" as X's number and then O's, or "2" as both.
 pub fn parse_allowance(text: Str) -> Allowance? {
+  claim if text.bytes is [both] and both.is_digit() {
+    result is some(given) and given.x == both - '0' and given.o == both - '0'
+  } else if text.bytes is [x, ',', o] and x.is_digit() and o.is_digit() {
+    result is some(given) and given.x == x - '0' and given.o == o - '0'
+  } else {
+    result is none
+  }
+
   match text.bytes {
     [both] => Allowance { x: try both.to_digit(10), o: try both.to_digit(10) }
     [x, ',', o] => Allowance { x: try x.to_digit(10), o: try o.to_digit(10) }

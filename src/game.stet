@@ -140,6 +140,19 @@ pub fn Game.after(self, move: Move) -> Game fails Refusal {
   }
 }
 
+// So long as its maker has a fold for it, a move does the same whatever the counts of folds are.
+pub proof fn counts_change_no_move(a: Game, b: Game, move: Move) {
+  require a.board == b.board and a.turn == b.turn
+
+  claim if a.after(move) returns from_a and b.after(move) returns from_b {
+    from_b.board == from_a.board
+  }
+
+  claim if a.after(move) returns _ and b.after(move) fails _ {
+    move is :fold(_) and b.folds_left(b.turn) == 0
+  }
+}
+
 fn Game.after_drawing(self, square: Square) -> Game fails Refusal {
   if @board.ink[square] is not :blank { fail Refusal.taken(square) }
   if @board.sheet.buried[square] { fail Refusal.buried(square) }

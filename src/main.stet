@@ -47,6 +47,12 @@ fn main() -> u8 {
       and (session.file is none) == (given.game is none)
   }
 
+  // The game is played with the numbers that --folds gives, whether it's new or saved.
+  claim before Session.run(session) {
+    last cli.read<Options>(_, _, _, _, _) returned given
+      and (given.folds is none or given.folds == session.history.allowance)
+  }
+
   // A file that's refused is left as it was.
   claim if load failed _ { io.save never called }
 

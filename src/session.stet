@@ -16,7 +16,7 @@ import ./view
 
 const hint_depth = 4
 
-pub type Session { history: History, x: Seat, o: Seat, pub readonly file: cli.File? }
+pub type Session { pub readonly history: History, x: Seat, o: Seat, pub readonly file: cli.File? }
 
 type Outcome = changed | stopped
 
