@@ -120,12 +120,11 @@ pub fn History.with_allowance(self, allowance: Allowance) -> History fails Overs
 
   var history = History.new(@town_number, allowance)
   for at, move in @moves {
-    invariant history.allowance == allowance and history.town_number == @town_number
     invariant history.moves == @moves[..at] and history.games[0].board == @games[0].board
 
     proof next_move_stands(self, history)
     history.play(move) catch _ {
-      prove false
+      prove false  // The claims above don't hold just because a refused move would panic.
       panic("a move stands if there are folds enough for it")
     }
   }
@@ -168,14 +167,9 @@ proof fn next_move_stands(whole: History, replay: History) {
   moves_decide_the_board(whole, replay, at)
   prove whole.games[at].turn == mover_of(at) and replay.game().turn == mover_of(at)
   prove is_legal_step(whole.games[at], whole.moves[at], whole.games[at + 1])
-  counts_change_no_move(whole.games[at], replay.game(), whole.moves[at])
   prove folds_by(mover_of(at), whole.moves[..at + 1]) <= folds_by(mover_of(at), whole.moves)
   prove replay.game().folds_left(mover_of(at))
     == replay.allowance.given_to(mover_of(at)) - folds_by(mover_of(at), replay.moves[..at])
-  prove replay.moves[..at] == whole.moves[..at]
-  prove if whole.moves[at] is :fold(_) {
-    folds_by(mover_of(at), whole.moves[..at + 1]) == folds_by(mover_of(at), whole.moves[..at]) + 1
-  }
 
   prove if whole.moves[at] is :fold(_) { replay.game().folds_left(mover_of(at)) > 0 }
 }
