@@ -32,6 +32,15 @@ code=0
 [ "$code" = 2 ] && [ ! -s out ] || fail "a large bad file exited with $code"
 grep -q "line 10000004: A flap can't be more than half" errors || fail "it got: $(cat errors)"
 
+# Ten million digits aren't a number of folds, with --folds or without.
+{ printf 'town 1\nX human\nO human\nfolds '; head -c 10000000 /dev/zero | tr '\0' 0; } > large
+for option in '' '--folds=9'; do
+  code=0
+  "$PROGRAM" --game large $option < /dev/null > out 2> errors || code=$?
+  [ "$code" = 2 ] && [ ! -s out ] || fail "a huge number of folds exited with $code"
+  grep -q "line 4: Expected a move" errors || fail "it got: $(cat errors)"
+done
+
 # A number of ten million digits is past the last move.
 for command in look back; do
   { printf '%s ' "$command"; head -c 10000000 /dev/zero | tr '\0' 9; } | "$PROGRAM" --town 1 > out
