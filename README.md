@@ -1,16 +1,19 @@
 # Streets Across the Fold
 
 A connection game on a paper town map, played at the terminal against the computer or a friend.
-Link your three landmarks first. On each turn, draw one street or spend one of your three folds.
+Link your three landmarks first. On each turn, draw one street or spend one of your folds.
 
     stet build                          # writes tmp/main
     tmp/main                            # you're X, against the computer, in a random town
     tmp/main --town 1 -x hard -o human  # each side is human, easy, medium or hard
+    tmp/main --folds 4,1                # a handicap: X has four folds, and O has one
     tmp/main --game g.txt               # keep the game in g.txt, or carry on the one that's there
 
 ## Rules
 - Your streets connect when they share an edge on the flat map, even under a flap, and when one lies
   directly on the other. A landmark counts as a street.
+- Each player has three folds, unless `--folds` gives X's number and O's, or one for both, as in
+  `--folds 2`. Each is one digit, from 0 to 9.
 - A fold turns over up to half of the sheet. What it covers is buried for good. The paper is thin, so
   you can still draw on the flap, by its squares' names.
 - Nobody can be cut off. A street that would do that is shared by both players, and a fold that
@@ -81,16 +84,22 @@ on. `quit` leaves. Two computers stop at the win.
     town 1
     X human
     O medium
+    folds 4,1
     draw h3
     fold left 4
 
-If FILE exists, that game goes on, even a finished one, and `undo` reaches back through its moves. `-x`
-and `-o` replace the saved players. The file is rewritten only when the moves change.
+The `folds` line has the numbers that the players started with, and is left out if both are 3.
 
-You can write a file by hand. Capitals, extra spaces, blank lines and Windows line ends are ignored, and
-a move may be in any form that the prompt takes. The program exits with 2, and leaves the file alone, if
-it can't be read, `--town` names another town, or a line is missing, isn't understood, is a refused move
-or follows a win:
+If FILE exists, that game goes on, even a finished one, and `undo` reaches back through its moves. `-x`
+and `-o` replace the saved players, and `--folds` the saved numbers, so a lopsided game can be evened up
+halfway. The moves stand, and the folds that they spent count against the new numbers. The file is
+rewritten only when the moves change.
+
+You can write a file by hand. Capitals, extra spaces, blank lines and Windows line ends are ignored,
+`folds` may have just one number, and a move may be in any form that the prompt takes. The program exits
+with 2, and leaves the file alone, if it can't be read, `--town` names another town, `--folds` gives a
+player fewer than they've already spent, or a line is missing, isn't understood, is a refused move or
+follows a win:
 
     streets: g.txt: line 6: e1 is buried, and can't be drawn on.
 
@@ -109,15 +118,20 @@ whole, from before that change or after it.
   its file. Only `undo`, `back` or the move that was read from the line does.
 - No file leads to a position that legal play couldn't reach. Every position in a game comes from its
   town's start by moves that the rules allow, and no move follows a win.
-- A town's number and the moves decide every position. That a file's text gives back that number, those
-  moves and the players is only tested.
+- A town's number, the starting numbers of folds and the moves decide every position. That a file's text
+  gives back those and the players is only tested.
 - Going back to a move restores the game just as it stood then, folds included. That `undo` and `back`
   ask for the right move is only tested.
 - With a file, a move is saved before it's reported, and a taking back before the next turn begins.
 - Without `--game`, no file is read or written. A file that's refused isn't written.
 - A street can be drawn on any square that's blank and not buried, and on no other. It changes only
   that square.
-- Each player starts with three folds, each fold costs its maker one, and none is made without one.
+- In every position, a player has the folds that they were given, less those that they've made in the
+  moves before it, and none is made without one. So a fold that's taken back returns to its maker.
+- A game, new or saved, is played with the numbers that `--folds` gives, and only one digit, or two
+  around a comma, is read as those numbers. That it's three each by default is only tested.
+- Giving a game new numbers of folds changes none of its moves or boards, and is refused just when a
+  player has already spent more. That a file is first checked by its own numbers is only tested.
 - Nobody is ever cut off. After every move, both players have a way to link their landmarks, over
   their streets and the open squares.
 - A street is its maker's alone, unless that would cut the rival off. Only then is it shared.
@@ -144,9 +158,10 @@ no town does is tested, by starting a game in all 1,304 that keep the distances 
 
 ## What's only tested
 - Both maps, the list of joins and `layers`, square by square against a plain model of paper, on
-  random boards with up to six folds.
+  random boards that are folded as far as the paper goes.
 - The printed route. A referee follows random and computer games from their printed text alone, on
-  that model, and checks each move, each flat map and each step of the route.
+  that model, and checks each move, each count of folds, each flat map and each step of the route. The
+  players have any numbers of folds.
 - That `try` says what the move then does: the same refusal, maps, sharing, winner and route, for
   every move of random games. That `show` prints all that began the turn, on every turn of them.
 - That `help` states the rule for each way that a random game could end on its last turn.
@@ -159,7 +174,8 @@ no town does is tested, by starting a game in all 1,304 that keep the distances 
 - `undo`, also when it's repeated or the computer moved first, against a game of just the moves that
   still stand.
 - That a saved game opens as the game that was left, after every move of random games, and after random
-  takings back. That a bad file's error names its first bad line, and the right reason.
+  takings back and changes of `--folds`. That a bad file's error names its first bad line, and the right
+  reason.
 - That the file is whole after a kill, a power cut or a failing disk at each step of a save, on a
   simulated machine, and after real kills.
 - That `moves` and `look` bring back what was printed at the time, for every move of random games.
