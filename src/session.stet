@@ -91,6 +91,8 @@ fn Session.ask_for_move(edit self, edit input: io.Reader) -> Outcome {
     match command {
       :play(_) | :preview(_) | :hint if is_over => Console.print(messages.how_to_play_on)
       :play(move) => {
+        // The game is still the one that `is_over` was asked of.
+        prove identical(@game(), (old self).game()) and @game().victory() is none
         @play(move) catch Refusal(reason) {
           Console.print(messages.refusal(reason))
           continue
