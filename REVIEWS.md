@@ -52,3 +52,45 @@ These have since been settled: 1 to 4 as they stood, and 5 to 7 by a change. Mov
 - `Town.numbered` isn't proved to end. It ended for each of 825,643 numbers.
 - `stet prove` assumes that `Board.folded` returns where a claim calls it. That's no gap, since the
   move makes the same call and is proved to return.
+
+## 2027-01-08: a second review, after `--game` and `--folds`
+No bug was found.
+
+### What was tried
+- 1,000 random kept games with 0 to 9 folds each, reopened up to six times, often with a new `--folds`.
+  That was 131,000 lines of moves, `try`, `show`, `look`, `undo` and `back`. A separate model of the
+  rules agreed with both maps, every count, list of folds, refusal and winner, and the file's text,
+  and found each route to be continuous.
+- 150 games between computers with uneven folds, all legal. The slowest whole game took 12 s. In 400
+  late positions, `hint` missed no win in one move, and allowed none that it could stop.
+- 362 real kills in 25 games, each carried on to the same end, and a save that fails.
+- A file cut at every byte, written by hand, doubled, replaced or removed during play, or reached
+  through a link. Odd file names and options, closed or full output, and the program piped into itself.
+
+### For the owner to decide
+NOTES.md or README.md allows each of these, but the first three can lose moves with no warning.
+
+1. **A save overwrites whatever is in the file by then.** Start `--town 1 -o human --game g` and leave
+   it at the prompt. In a second terminal, play `h3, b7, h4, c7` with `--game g`, and quit. Now type
+   `a1` in the first: g holds only `draw a1`, and neither run says anything. Any other file that's
+   moved to that name is overwritten too. The alternative is to stop with an error if the file has
+   changed since this run last read or wrote it.
+2. **`back 1` can be taken for "back one move", and can't be undone.** With `--town 1 -o human --game g`,
+   after `h3, b7, h4, c7, g4, c6, f4, c5`, it drops seven moves from the game and the file at once,
+   and prints only the earlier position. The alternative is to list the moves that were dropped, or to
+   keep them until another is made.
+3. **A file that's cut short can open as another game.** Saving never cuts one, but a bad copy could.
+   Cut at the end of a line, it opens at an earlier move, and the only sign is "Carrying on after
+   move N". Cut inside `folds 4,1`, it can give O four folds. The alternative is a closing line, which
+   handwritten files would need too.
+4. **`--folds` can't go below what's been spent,** which is the open question in NOTES.md. In town 1,
+   after X's `fold left 4`, `--folds 0,4` exits with 2 and leaves the file alone, so nothing is lost.
+   The ticket could also be read as opening that game, with no folds left for X.
+
+### What the claims permit
+These three slips were made together in a copy, and `stet prove` still passed. None is in the program.
+- A file that isn't a game is treated as missing, and so is replaced by a new game. The claim protects
+  only a file that has been refused.
+- `--folds 4,12` is read as `4,1`. The claim is about the function that reads the numbers, and not
+  about the text that it's handed.
+- The computer panics while it chooses a move. The claim of no panics covers only the rules.
