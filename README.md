@@ -107,50 +107,65 @@ A failed save also stops the program with 2. If that happens or the program is k
 whole, from before that change or after it.
 
 ## What's proved
+The proofs cover the rules and the record of a game. They don't cover the printed text, the computer's
+choice of move, or the loop that takes turns and asks after each one who has won. Nor do they cover
+reading options, commands and a file's text, except as said below. Those jobs are only tested.
+
+### The paper
 - Every square is in the folded sheet exactly once, and the paper never tears.
 - A fold lays its flap down as a mirror image, with its layers reversed, and moves nothing else. It
   buries just what it covers, and a buried square stays buried.
-- No move breaks a connection, so a route that exists stays a route. (`undo` and `back` go to an
-  earlier position, and aren't moves.)
-- A win is named, even in a preview, only with a continuous route through the winner's three
-  landmarks. The check for a winner never misses such a route.
-- A line that's read as `try`, `show`, `moves` or `look`, or that's refused, never changes the game or
-  its file. Only `undo`, `back` or the move that was read from the line does.
-- No file leads to a position that legal play couldn't reach. Every position in a game comes from its
-  town's start by moves that the rules allow, and no move follows a win.
-- A town's number, the starting numbers of folds and the moves decide every position. That a file's text
-  gives back those and the players is only tested.
-- Going back to a move restores the game just as it stood then, folds included. That `undo` and `back`
-  ask for the right move is only tested.
-- With a file, a move is saved before it's reported, and a taking back before the next turn begins.
-- Without `--game`, no file is read or written. A file that's refused isn't written.
+- A game starts on a flat sheet, with just its town's landmarks on it. Each is at least 6 steps from its
+  owner's others, and at least 3 from the rival's.
+
+### Moves
 - A street can be drawn on any square that's blank and not buried, and on no other. It changes only
   that square.
-- In every position, a player has the folds that they were given, less those that they've made in the
-  moves before it, and none is made without one. So a fold that's taken back returns to its maker.
-- A game, new or saved, is played with the numbers that `--folds` gives, and only one digit, or two
-  around a comma, is read as those numbers. That it's three each by default is only tested.
-- Giving a game new numbers of folds changes none of its moves or boards, and is refused just when a
-  player has already spent more. That a file is first checked by its own numbers is only tested.
-- Nobody is ever cut off. After every move, both players have a way to link their landmarks, over
-  their streets and the open squares.
 - A street is its maker's alone, unless that would cut the rival off. Only then is it shared.
 - A fold is refused only if its maker has none left, its flap is more than half of the sheet, or it
   would cut a player off. The reason that the rules give for a refusal is true.
-- The words of a fold are read as that fold, for any width above 0 that's written in digits. Splitting
-  a line into its words is only tested.
+- Nobody is ever cut off. After every move, both players have a way to link their landmarks, over
+  their streets and the open squares.
+- No move breaks a connection, so a route that exists stays a route. (`undo` and `back` go to an
+  earlier position, and aren't moves.)
+- Once a line is split into words, a fold such as `fold left 2` is read as that fold, for any width
+  above 0 that's written in digits.
+- The link that's chosen for two neighbors on the flat map says just who can use it: X, O, both or
+  neither.
+
+### Winning
+- A win is named, even in a preview, only with a continuous route through the winner's three
+  landmarks. The check for a winner never misses such a route.
 - A move that links both players wins for its maker.
 - There are no draws. Every move uses up a square or a fold, and until somebody has won there's a
   square to draw on.
-- Making a move and checking for a winner never panic or hang.
-- A town's landmarks are at least 6 steps from their owner's others, and at least 3 from the rival's.
-  A game starts on a flat sheet, with just those landmarks on it.
-- The kind of line that's chosen between two squares says just who can use that link: X, O, both or
-  neither. Its look and its place on the map are only tested.
+- The rules never panic or hang when they apply a move or check for a winner.
 
-These rest on short definitions of "steps", "share an edge", "face to face", "connect", "open", a
-sheet's width and "a way" (src/way.stet), which are checked by examples and against plain models. No
-proof covers the printed text, or the loop that takes turns and asks after each one who has won.
+### Numbers of folds
+- A player always has the folds that they were given, less those that they've made so far, and can't
+  fold with none left. So a fold that's taken back returns to its maker.
+- A game, new or saved, is played with the numbers that were read from `--folds`. The function that
+  reads them takes only one digit, or two around a comma. That it's three each by default is only tested.
+- Giving a game new numbers of folds changes none of its moves or maps. It's refused if a player has
+  already spent more than their new number, and never otherwise.
+
+### Going back, and keeping a game
+- Of the lines that you type, only a move that's allowed, `undo` or `back` changes the game or its file.
+  So a line that's read as `try`, `show`, `moves` or `look`, or that's refused, never does.
+- Going back to a move restores the game just as it stood then, folds included. That `undo` and `back`
+  ask for the right move is only tested.
+- No file leads to a position that legal play couldn't reach. Every position in a game comes from its
+  town's start by moves that the rules allow, and no move follows a win.
+- A town's number, the starting numbers of folds and the moves decide every position. That a saved file
+  brings these back, along with the players, is only tested.
+- With `--game`, a move is saved before it's reported, and a taking back before the next turn begins.
+  Without it, no file is read or written.
+- Once a file has been refused, it isn't written. That a bad or unreadable file is refused, and isn't
+  replaced by a new game or let through by `--folds`, is only tested.
+
+The proofs take on trust the short definitions of "steps", "share an edge", "face to face", "connect",
+"open", a sheet's width and "a way" (src/way.stet). Those are checked by examples and against plain
+models.
 
 ## What's checked as it runs
 A game panics at its start if its town has two landmarks on one square, or one that's walled in. That
