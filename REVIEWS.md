@@ -94,3 +94,34 @@ These three slips were made together in a copy, and `stet prove` still passed. N
 - `--folds 4,12` is read as `4,1`. The claim is about the function that reads the numbers, and not
   about the text that it's handed.
 - The computer panics while it chooses a move. The claim of no panics covers only the rules.
+
+## 2027-01-08: a third review, of what the second left out
+No bug was found.
+
+### What was tried
+- 4,200 runs and 12 hard games against the program as it was before `--folds`, with damaged files in
+  over half of the runs. Output, errors, exit codes and files were the same, but for the line in `help`.
+  Every refused file was untouched.
+- 10,000 random games with 9 folds each, covering all 1,304 towns, with up to 11 folds and piles of 42.
+  A separate model agreed with `layers` and the joins after every move, and with each count in `moves`.
+- 3,080 games between computers, to see whether the levels and the handicap work. With three folds
+  each, medium beat easy in 185 of 200, and hard beat medium in 61 of 80. Between medium computers, X
+  won 88 of 200 with three each, 170 with `--folds 4,1` and 36 with `1,4`.
+- Play through a live pipe a byte at a time, non-blocking input and output, and a terminal that's
+  suspended, resized or closed during a game.
+- Eight runs saving one file at once, while it was opened 805 times and was always whole. A save that's
+  cut short by a size limit, a folder renamed during play, a dangling link, a name of 255 bytes, a
+  UTF-16 file and the largest town number.
+- Not tried: a file or folder that the player may not write, since the review ran as root.
+
+### For the owner to decide
+The second review's four points are still open. This one is new, and follows from the rules as written.
+
+1. **With `--folds 0`, O can usually win just by copying X.** O's landmarks are X's turned half way
+   around, so O can answer each street with the opposite one: h8 for a1, f5 for c4. With
+   `--town 1 -x hard -o human --folds 0`, that wins on move 58, with a shared street that links both
+   players. In towns 0 to 99, copying beat the hard level 73 times, always by a move that linked both,
+   and beat medium 85 times and easy 90. Between medium computers, X won only 27 of 200 games with no
+   folds, against 122 with one each and 110 with two. So `--folds 0` looks even, but favors O. The
+   alternatives are to say so in README.md, or to give a move that links both to X when neither player
+   started with a fold.
