@@ -2,8 +2,8 @@
 // In town 1, X has h2, a4 and f7, and O has c2, h5 and a7.
 import random
 import server/scenarios {
-  CommandResult, becomes_true, check_all_or_nothing, read_file, read_file_bytes, run_command,
-  set_disk_fault, start_command, write_file,
+  CommandResult, HostProcess, becomes_true, check_all_or_nothing, read_file, read_file_bytes,
+  run_command, set_disk_fault, start_command, write_file,
 }
 import ./command { move_text }
 import ./examples { seen_at }
@@ -696,6 +696,38 @@ test "a move that's been shown outlasts a kill" with scenarios {
     expect becomes_true(1m, () => process.stdout().contains("O draws c4."))
     process.signal(:kill)
     expect read_file("g") == file_of("town 1, X human, O easy, draw h3, draw c4")
+  })
+}
+
+fn is_asking(printed: Str) -> Bool {
+  printed.ends_with(" to move:\n") or printed.ends_with(game_over)
+}
+
+// Starts a run that keeps its game in g, and leaves it at its first prompt.
+fn left_open(options: Str = "") -> HostProcess {
+  run = start_command("--game g {options}")
+  expect becomes_true(1m, () => is_asking(run.stdout()))
+  run
+}
+
+// Types a line, and returns what's printed until the run asks again or exits.
+fn reply(run: HostProcess, line: Str) -> Text {
+  seen = run.stdout().size
+  run.type_text("{line}\n")
+  expect becomes_true(1m, () => run.exit_code() is not none or is_asking(run.stdout()[seen..]))
+  run.stdout()[seen..]
+}
+
+const changed_error =
+  "streets: g: Something else has changed this file, so it wasn't overwritten.\n"
+
+test "a game that was left open doesn't wipe out later play" with scenarios {
+  with_program(() => {
+    first = left_open("--town 1 -o human")
+    _ = kept("h3, b7, h4, c7, quit")
+    printed = reply(first, "a1")
+    expect read_file("g") == file_of("town 1, X human, O human, draw h3, draw b7, draw h4, draw c7")
+    expect printed == "" and first.exit_code() == 2 and first.stderr() == changed_error
   })
 }
 
