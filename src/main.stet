@@ -1,4 +1,5 @@
 import cli
+import file_changes { Snapshot }
 import io
 import system
 import ./allowance { Allowance, three_each }
@@ -30,6 +31,15 @@ data UnfitFile { file: cli.File, reason: Text }
 // Apart from standard input, a file is only ever read or written whole, and only a session writes.
 claim never uses files except [io.read, io.save, io.stdin, io.Reader.read_line]
 claim never uses io.save except [Session.save]
+
+// No save goes ahead without comparing the file with what this run last read or wrote.
+claim never uses files except [files.read, Snapshot.replace_if_unchanged, io.stdin, io.Reader.read_line]
+claim before Snapshot.replace_if_unchanged(expected, _, _) {
+  expected.bytes is none
+    or (last Snapshot.replace_if_unchanged(_, _, written) returned _ and expected.bytes == written)
+    or (Snapshot.replace_if_unchanged never called
+      and last file_changes.snapshot(_, _) returned found and expected == found)
+}
 
 fn main() -> u8 {
   // Without --game, no file is read or written.
