@@ -30,6 +30,8 @@
     or after it.
 12. No file leads to a position that legal play couldn't reach. A file that's refused is untouched.
 13. Without `--game`, no file is read or written.
+14. A save never overwrites anything but what its run last read or wrote, within the limit that
+    README.md gives.
 
 ## Other rules
 - X moves first. O's landmarks are X's turned half way around the map. A player's own landmarks are
@@ -59,11 +61,12 @@
 - A file's moves are checked against its own numbers of folds, whatever `--folds` says.
 - What's given by `-x`, `-o` and `--folds` reaches an existing file only when its moves next change.
   That save also puts a handwritten file in the exact form.
-- Two runs on one file don't see each other's moves. The file holds the whole game of whichever saved
-  last.
+- A file has changed if any byte has, even if it still reads as the same game. A new game's first save
+  is refused too, if a file has appeared since the run looked for one.
+- A save waits for another run's save of the same file, however long that run is suspended.
 - The computer looks 1, 3 or 6 turns ahead at its three levels, and 4 for a hint. It tries every
   move for its first turn, and follows up the 10 most promising after that. So it may now and then
   miss a forced result two moves off. In the same town, the same moves get the same replies.
 - The program exits with 0 after `quit`, the end of its input or a win between two computers. It
-  exits with 2 for a wrong option, input that can't be read, a file that's refused or a failed save,
-  and with 101 if its output can't be written.
+  exits with 2 for a wrong option, input that can't be read, a file that's refused or has changed,
+  or a failed save, and with 101 if its output can't be written.

@@ -106,6 +106,19 @@ follows a win:
 A failed save also stops the program with 2. If that happens or the program is killed, the file is
 whole, from before that change or after it.
 
+A save only replaces exactly what its run last read or wrote. If another run or another program has
+put anything else there, the file is left alone, the move or the taking back isn't shown, and the
+program exits with 2:
+
+    streets: g.txt: Something else has changed this file, so it wasn't overwritten.
+
+Start it again to carry on from what's there now. A file that has been removed is made again, and one
+that can no longer be read is a failed save.
+
+Runs on one machine take turns to save, so they can't miss each other. But if another program, or a
+run on another machine, writes the file in the instant between a save's last look and its replacing
+the file, that write can be lost. The file is still whole.
+
 ## What's proved
 The proofs cover the rules and the record of a game. They don't cover the printed text, the computer's
 choice of move, or the loop that takes turns and asks after each one who has won. Nor do they cover
@@ -160,6 +173,8 @@ reading options, commands and a file's text, except as said below. Those jobs ar
   brings these back, along with the players, is only tested.
 - With `--game`, a move is saved before it's reported, and a taking back before the next turn begins.
   Without it, no file is read or written.
+- Every save is asked to go ahead only if the file is missing, or holds what that run last read or
+  wrote. The comparing is done by Stet's library, and is only tested.
 - Once a file has been refused, it isn't written. That a bad or unreadable file is refused, and isn't
   replaced by a new game or let through by `--folds`, is only tested.
 
@@ -193,6 +208,8 @@ no town does is tested, by starting a game in all 1,304 that keep the distances 
   reason.
 - That the file is whole after a kill, a power cut or a failing disk at each step of a save, on a
   simulated machine, and after real kills.
+- That a changed file is left alone and an unchanged one is saved, for random mixes of runs, edits and
+  removals, and with another run or program writing at each step of a save.
 - That `moves` and `look` bring back what was printed at the time, for every move of random games.
 - What each command does after a win.
 - That every number gives a town, the rest of reading commands, the turn loop and the other messages.

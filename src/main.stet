@@ -3,6 +3,7 @@ import file_changes { Snapshot }
 import io
 import system
 import ./allowance { Allowance, three_each }
+import ./game_file { GameFile, UnfitFile }
 import ./history { History }
 import ./messages
 import ./saved_game { SavedGame }
@@ -25,29 +26,32 @@ Options is cli.Cli {
 // A random town's number is short enough to type in again.
 const random_towns = 10_000
 
-// Why a file that could be read isn't carried on.
-data UnfitFile { file: cli.File, reason: Text }
-
 // Apart from standard input, a file is only ever read or written whole, and only a session writes.
-claim never uses files except [io.read, io.save, io.stdin, io.Reader.read_line]
-claim never uses io.save except [Session.save]
+claim never uses files except [
+  file_changes.snapshot,
+  Snapshot.replace_if_unchanged,
+  io.stdin,
+  io.Reader.read_line,
+]
 
-// No save goes ahead without comparing the file with what this run last read or wrote.
-claim never uses files except [files.read, Snapshot.replace_if_unchanged, io.stdin, io.Reader.read_line]
+claim never uses Snapshot.replace_if_unchanged except [Session.save]
+
+// A save only goes ahead if the file is missing, or holds what this run last read or wrote.
 claim before Snapshot.replace_if_unchanged(expected, _, _) {
   expected.bytes is none
     or (last Snapshot.replace_if_unchanged(_, _, written) returned _ and expected.bytes == written)
     or (Snapshot.replace_if_unchanged never called
-      and last file_changes.snapshot(_, _) returned found and expected == found)
+      and last file_changes.snapshot(_, _) returned found
+      and expected == found)
 }
 
 fn main() -> u8 {
   // Without --game, no file is read or written.
-  claim before io.read(_, _) {
+  claim before file_changes.snapshot(_, _) {
     last cli.read<Options>(_, _, _, _, _) returned given and given.game is not none
   }
 
-  claim before io.save(_, _, _) {
+  claim before Snapshot.replace_if_unchanged(_, _, _) {
     last cli.read<Options>(_, _, _, _, _) returned given and given.game is not none
   }
 
@@ -64,10 +68,15 @@ fn main() -> u8 {
   }
 
   // A file that's refused is left as it was.
-  claim if load failed _ { io.save never called }
+  claim if file_changes.snapshot failed _ or load failed _ {
+    Snapshot.replace_if_unchanged never called
+  }
 
   options = cli.read<Options>("streets") catch e { return cli.report(e) }
-  var session = begin(options) catch e {
+  {
+    var session = begin(options)
+    session.run()
+  } catch e {
     return match e {
       io.Error(error) => io.report(2, "streets: {error}")
       UnfitFile(unfit) =>
@@ -75,25 +84,24 @@ fn main() -> u8 {
     }
   }
 
-  session.run() catch e { return io.report(2, "streets: {e}") }
-
   0
 }
 
 // Nothing is printed until the file has been read, or the new game saved.
 fn begin(options: Options) -> Session {
-  if options.game is some(file) and load(file, options.town, options.folds) is some(saved) {
+  file = options.game.map(name => GameFile.read(name))
+  if file is some(found) and load(found, options.town, options.folds) is some(saved) {
     Console.print(messages.welcome(saved.history.town_number))
     Console.print("Carrying on after move {saved.history.moves.size}.")
     return Session.new(saved.history, options.x else saved.x, options.o else saved.o, file)
   }
 
   town_number = options.town else u64(Random.below(random_towns))
-  session = Session.new(
+  var session = Session.new(
     History.new(town_number, options.folds else three_each),
     options.x else :human,
     options.o else :medium,
-    options.game,
+    file,
   )
   session.save()
   Console.print(messages.welcome(town_number))
@@ -102,20 +110,20 @@ fn begin(options: Options) -> Session {
 
 // Returns none if there's no such file. The file has to be a legal game by its own numbers of
 // folds, before `folds` replaces them.
-fn load(file: cli.File, wanted_town: u64?, folds: Allowance?) -> SavedGame? {
-  bytes = io.read(file.path()) catch io.Error { reason: :missing, .. } { return none }
+fn load(file: GameFile, wanted_town: u64?, folds: Allowance?) -> SavedGame? {
+  bytes = try file.known.bytes
   saved = SavedGame.parse(bytes.utf8_lossy()) catch bad {
-    fail UnfitFile { file, reason: messages.bad_line(bad) }
+    fail UnfitFile { file: file.name, reason: messages.bad_line(bad) }
   }
 
   town = saved.history.town_number
   if wanted_town is some(wanted) and wanted != town {
-    fail UnfitFile { file, reason: "That game is in town {town}, not town {wanted}." }
+    fail UnfitFile { file: file.name, reason: "That game is in town {town}, not town {wanted}." }
   }
 
   allowance = folds else return saved
   history = saved.history.with_allowance(allowance) catch overspent {
-    fail UnfitFile { file, reason: messages.overspent(overspent) }
+    fail UnfitFile { file: file.name, reason: messages.overspent(overspent) }
   }
 
   SavedGame { ..saved, history }

@@ -844,7 +844,7 @@ test "a new game or the computer's move only misses a change just before it take
         _ => write_notes(),
       )
       if operation == file_operations { expect written is none }
-      was_ready = written else break
+      was_ready = written else continue
 
       if result.stderr == changed_error {
         expect result.exit_code == 2 and read_file("g") == "my notes"
@@ -875,9 +875,8 @@ test "two runs on one file leave one whole game" with scenarios {
     (first, second) = (start_command("--game g"), start_command("--game g"))
     expect becomes_true(1m, () => [first, second].all(run => run.stdout().ends_with("to move:\n")))
     for (run, typed) in [(first, "b1\nb2\nquit\n"), (second, "c1\nquit\n")] { run.type_text(typed) }
-    expect first.wait_for_exit(1m) == 0 and second.wait_for_exit(1m) == 0
-    left = read_file("g")
-    expect left == "{two_moves}draw b1\ndraw b2\n" or left == "{two_moves}draw c1\n"
+    left = (first.wait_for_exit(1m), second.wait_for_exit(1m), read_file("g"))
+    expect left == (0, 2, "{two_moves}draw b1\ndraw b2\n") or left == (2, 0, "{two_moves}draw c1\n")
   })
 }
 

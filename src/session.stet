@@ -1,11 +1,12 @@
 // One game at the terminal, from the first map until the players stop.
-import cli
+import file_changes { Snapshot }
 import io
 import system { Stdout }
 import ./board { Board }
 import ./command { move_text, parse_command }
 import ./computer
 import ./game { Game, Move, Refusal, Victory }
+import ./game_file { GameFile }
 import ./history { History }
 import ./messages
 import ./route { is_route }
@@ -16,11 +17,11 @@ import ./view
 
 const hint_depth = 4
 
-pub type Session { pub readonly history: History, x: Seat, o: Seat, pub readonly file: cli.File? }
+pub type Session { pub readonly history: History, x: Seat, o: Seat, pub readonly file: GameFile? }
 
 type Outcome = changed | stopped
 
-pub fn Session.new(take history: History, x: Seat, o: Seat, take file: cli.File?) -> Session {
+pub fn Session.new(take history: History, x: Seat, o: Seat, take file: GameFile?) -> Session {
   Session { history, x, o, file }
 }
 
@@ -38,9 +39,22 @@ fn Session.best_move(self, depth: computer.Depth) -> Move {
   computer.choose_move(@game(), depth, @history.town_number)
 }
 
+// What's known of the file is what was last written to it, or else is as it was before.
+spec fn remembers_last_save(file: GameFile?, before: GameFile?) -> Bool {
+  if Snapshot.replace_if_unchanged never called {
+    identical(file, before)
+  } else {
+    before is not none
+      and last Snapshot.replace_if_unchanged(_, _, written) returned _
+      and file?.known.bytes == written
+  }
+}
+
 pub fn Session.run(edit self) {
   var input = io.stdin()
   loop {
+    invariant remembers_last_save(@file, old @file)
+
     if @game().victory() is some(victory) {
       announce(@game().board, victory)
       if @people().is_empty() or @ask_for_move(edit input) is :stopped { return }
@@ -74,12 +88,16 @@ fn Session.ask_for_move(edit self, edit input: io.Reader) -> Outcome {
     identical(self, old self) and Session.save never called
   }
 
+  claim if succeeds { remembers_last_save(@file, old @file) }
+  claim before Snapshot.replace_if_unchanged(_, _, _) { old @file is not none }
+
   is_over = @game().victory() is not none
   if not is_over { Console.print(messages.allowed_folds(@game())) }
   loop {
     // Whenever the player is asked again, as after `try`, `show`, `moves`, `look` or a refusal,
     // nothing has changed or been saved.
     invariant identical(self, old self) and Session.save never called
+    invariant Snapshot.replace_if_unchanged never called
 
     Console.print(if is_over { messages.game_over_prompt } else { messages.prompt(@game()) })
     line = input.read_line() else return :stopped
@@ -135,6 +153,7 @@ fn Session.play(edit self, move: Move) {
   proved require @game().victory() is none
 
   claim if succeeds { @game() == (old self).game().after(move) }
+  claim if succeeds { remembers_last_save(@file, old @file) }
 
   // A move is only told of once it has been saved.
   claim before Console.print(_) {
@@ -147,19 +166,21 @@ fn Session.play(edit self, move: Move) {
 }
 
 fn Session.back_to(edit self, number: Size) {
+  claim if succeeds { remembers_last_save(@file, old @file) }
+
   @history.back_to(number)
   @save()
 }
 
-// The file is replaced in one step, so it's never left half written.
-pub fn Session.save(self) {
+pub fn Session.save(edit self) {
+  claim if succeeds { remembers_last_save(@file, old @file) }
   claim if succeeds and @file is not none {
-    last io.save(_, bytes, _) returned _
+    last Snapshot.replace_if_unchanged(_, _, bytes) returned _
       and bytes == SavedGame { history: @history, x: @x, o: @o }.text().bytes
   }
 
-  if @file is some(file) {
-    io.save(file.path(), SavedGame { history: @history, x: @x, o: @o }.text())
+  if edit @file is some(file) {
+    file.save(SavedGame { history: @history, x: @x, o: @o }.text())
   }
 }
 

@@ -20,6 +20,34 @@ done 2> errors
 cmp games/whole games/killed || fail "a killed game went another way"
 [ "$(tail -n 1 out)" = "$(tail -n 1 whole)" ] || fail "a killed game had another route"
 
+# A new file has the permissions that the umask leaves, and a save keeps any others.
+mode() { ls -l games/modes | cut -c 1-10; }
+(umask 022; "$PROGRAM" --game games/modes < /dev/null > out)
+[ "$(mode)" = -rw-r--r-- ] || fail "a new file is $(mode)"
+rm games/modes
+cp games/whole games/modes
+chmod 640 games/modes
+echo 'back 0' | "$PROGRAM" --game games/modes -x human > out
+[ "$(mode)" = -rw-r----- ] || fail "a saved file is $(mode)"
+
+# Eight runs open one game, and then all move at once. Just one is shown, and that one is kept.
+printf 'town 1\nX human\nO human\n' > start
+cp start games/raced
+mkdir runs
+for column in a b c d e f g h; do
+  {
+    for _ in $(seq 600); do [ -e go ] && break; sleep 0.05; done
+    echo "${column}1"
+  } | "$PROGRAM" --game games/raced > "runs/$column" 2>&1 &
+done
+for _ in $(seq 600); do [ "$(cat runs/* | grep -c '^X to move:')" = 8 ] && break; sleep 0.05; done
+touch go
+wait
+{ cat start; sed -n 's/^X draws \(..\)\.$/draw \1/p' runs/*; } | cmp - games/raced ||
+  fail "the file doesn't have just the moves that were shown"
+told=$(cat runs/* | grep -c "Something else has changed this file, so it wasn't overwritten.$")
+[ "$told" = 7 ] || fail "$told of eight runs were told that the file had changed"
+
 # Ten million blank lines are counted, and a line of ten million digits is read.
 {
   printf 'town 1\nX human\nO human\n'
