@@ -455,6 +455,17 @@ test "back takes back the later moves, with their folds" with scenarios {
   })
 }
 
+test "back says what it took back, and typing that again restores the game" with scenarios {
+  taken = "draw b7, draw h4, draw c7, draw g4, draw c6, draw f4, draw c5"
+  with_program(() => {
+    expect kept("h3, b7, h4, c7, g4, c6, f4, c5, back 1", "--town 1 -o human")
+      .contains("X to move:\nTook back 7 moves: {taken}.\n\n   FLAT")
+    expect read_file("g") == file_of("town 1, X human, O human, draw h3")
+    _ = kept(taken)
+    expect read_file("g") == file_of("town 1, X human, O human, draw h3, {taken}")
+  })
+}
+
 test "after back, the computer moves if it's its turn" with scenarios {
   with_program(() => {
     said = transcript("h3, h4, back 1", "-o easy").split_text("X to move:\n").list()
