@@ -910,6 +910,59 @@ test "after any moves and takings back, the file opens as the game that was left
   })
 }
 
+fn moves_in_file() -> List<Text> {
+  text = read_file("g") else panic("no file")
+  text.lines()[3..].map(line => "{line}")
+}
+
+test "but for undo, no move leaves a game unnamed, and none is named that stays" (town: u64)
+    with scenarios {
+  options = each("-o human", "-o easy", "-x easy -o human")
+  with_program(() => {
+    var rng = random.new(town), typed = List<Text>()
+    run = left_open("--town {town} {options}")
+    for move in random_moves(town) {
+      before = moves_in_file()
+      is_back = rng.below(if run.stdout().ends_with(game_over) { 2 } else { 12 }) == 0
+      number = if is_back { rng.below(before.size + 2) } else { before.size }
+      line: Text = if is_back {
+        "back {number}"
+      } else if rng.below(30) == 0 {
+        "undo"
+      } else {
+        move
+      }
+
+      typed.push(line)
+      printed = reply(run, line)
+
+      if line != "undo" {
+        expect moves_in_file().first_items(number) == before.first_items(number)
+      }
+
+      if number >= before.size {
+        expect not printed.contains("Took back")
+        continue
+      }
+
+      gone = before[number..]
+      count: Text = if gone.size == 1 { "1 move" } else { "{gone.size} moves" }
+      expect printed.starts_with("Took back {count}: {gone.join(", ")}.\n\n   FLAT")
+      if options == "-o human" and rng.below(2) == 0 {
+        expect moves_in_file().size == number
+        for again in gone { _ = reply(run, again) }
+        typed.extend(gone)
+        expect moves_in_file() == before
+      }
+    }
+
+    // It's all the same without a file.
+    run.close_input()
+    expect run.wait_for_exit(1m) == 0
+      and run.stdout() == transcript(typed.join(", "), options, town)
+  })
+}
+
 test "through a whole game, moves and look bring back what was printed at the time" (town: u64)
     with scenarios {
   moves = random_moves(town)
