@@ -32,6 +32,7 @@
 13. Without `--game`, no file is read or written.
 14. A save never overwrites anything but what its run last read or wrote, within the limit that
     README.md gives.
+15. `back` names exactly the moves that it takes back.
 
 ## Other rules
 - X moves first. O's landmarks are X's turned half way around the map. A player's own landmarks are

@@ -72,7 +72,12 @@ top of an `x`, and the top square is named below it.
     1. X draws h3. Needs: X 9, O 10.
     2. O draws c4. Needs: X 10, O 9.
 
-After `back`, play goes on from there, even if it's the computer's turn.
+`back 1` goes back to move 1, and not back by one move. It first prints what it took back, the
+computer's moves too, so that you can type them again, one to a line:
+
+    Took back 3 moves: draw c4, draw h4, fold top 2.
+
+Play then goes on from there, even if it's the computer's turn.
 
 If a person plays either side, a win doesn't stop the program. At "The game is over:", `show` repeats
 the maps and the route, `moves` and `look` let you study the game, and `undo` or `back N` lets you play
@@ -165,8 +170,10 @@ reading options, commands and a file's text, except as said below. Those jobs ar
 ### Going back, and keeping a game
 - Of the lines that you type, only a move that's allowed, `undo` or `back` changes the game or its file.
   So a line that's read as `try`, `show`, `moves` or `look`, or that's refused, never does.
-- Going back to a move restores the game just as it stood then, folds included. That `undo` and `back`
-  ask for the right move is only tested.
+- Going back to a move restores the game just as it stood then, folds included. That `undo` asks for the
+  right move is only tested.
+- A line that's read as `back N`, and takes anything back, leaves just the first N moves, and prints a
+  line made from just the others. That line's wording is only tested.
 - No file leads to a position that legal play couldn't reach. Every position in a game comes from its
   town's start by moves that the rules allow, and no move follows a win.
 - A town's number, the starting numbers of folds and the moves decide every position. That a saved file
@@ -210,6 +217,8 @@ no town does is tested, by starting a game in all 1,304 that keep the distances 
   simulated machine, and after real kills.
 - That a changed file is left alone and an unchanged one is saved, for random mixes of runs, edits and
   removals, and with another run or program writing at each step of a save.
+- That the moves that `back` names are those that leave the file, and that typing them again restores
+  it, in random games.
 - That `moves` and `look` bring back what was printed at the time, for every move of random games.
 - What each command does after a win.
 - That every number gives a town, the rest of reading commands, the turn loop and the other messages.

@@ -449,9 +449,11 @@ test "back takes back the later moves, with their folds" with scenarios {
   with_program(() => {
     said = answers("h3, fold left 4, b1, back 3, back 1, moves, back 0, back 0")
     expect said[4] == "There's no move to take back.\n" and said[8] == said[4]
-    expect said[1] == "X draws h3.\n{said[5]}"
+    maps = said[1].trim_prefix("X draws h3.\n")
+    expect said[5] == "Took back 2 moves: fold left 4, draw b1.\n{maps}"
     expect said[6] == "1. X draws h3. Needs: X 9, O 10.\n"
-    expect said[0].ends_with(said[7])
+    ("Took back 1 move: draw h3.", some(start)) = said[7].cut('\n') else panic("nothing was named")
+    expect said[0].ends_with(start)
   })
 }
 
@@ -470,7 +472,9 @@ test "after back, the computer moves if it's its turn" with scenarios {
   with_program(() => {
     said = transcript("h3, h4, back 1", "-o easy").split_text("X to move:\n").list()
     expect said[1].contains("O draws c4.")
-    expect "{said[1]}The game is unfinished.\n" == "X draws h3.\n{said[3]}{said[4]}"
+    expect "Took back 3 moves: draw c4, draw h4, fold top 2.\n{said[1].trim_prefix("X draws h3.\n")}"
+      == said[3]
+    expect said[4] == "The game is unfinished.\n"
   })
 }
 
@@ -505,9 +509,10 @@ test "after a win, show repeats the maps and the route, and the rest work as usu
 }
 
 test "a win can be taken back, and made again" with scenarios {
+  (typed, named) = each(("undo", ""), ("back 12", "Took back 1 move: fold left 4.\n"))
   with_program(() => {
-    said = answers("{won_by_x}, {each("undo", "back 12")}, fold left 4")
-    expect said[12] == "O draws d6.\n{said[14]}" and said[15] == said[13]
+    said = answers("{won_by_x}, {typed}, fold left 4")
+    expect said[14] == "{named}{said[12].trim_prefix("O draws d6.\n")}" and said[15] == said[13]
   })
 }
 
@@ -581,7 +586,9 @@ test "the computer's saved moves stand, and it moves if it's its turn" with scen
     expect read_file("g") == file_of("town 1, X easy, O human, draw h3")
 
     write_file("g", file_of("town 1, X human, O medium, draw h3"))
-    expect kept("back 1").count("\nO draws g5.\n") == 2
+    printed = kept("back 1")
+    expect printed.count("\nO draws g5.\n") == 2
+      and printed.contains("Took back 1 move: draw g5.\n")
     expect read_file("g") == file_of("town 1, X human, O medium, draw h3, draw g5")
   })
 }
@@ -610,6 +617,9 @@ test "a finished game opens at its win, and only a person is asked what next" wi
     printed = kept("moves, back 1")
     last_move = "12. O draws g3. X can't do without it, so it's shared. Needs: X 0, O 1."
     expect printed.contains("\n{last_move}\n{game_over}")
+    taken = "fold right 1, draw h5, draw g5, draw g2, draw h8, draw g4, draw h2, draw h6, draw g1, "
+      + "draw h7, draw g3"
+    expect printed.contains("{game_over}Took back 11 moves: {taken}.\n")
     expect printed.ends_with("O can fold right 1.\nO to move:\nThe game is unfinished.\n")
     expect read_file("g") == file_of("town 34, X human, O human, fold right 4")
   })
@@ -1053,7 +1063,9 @@ test "--folds replaces the saved numbers, but not in the file until its moves ch
     _ = kept("fold left 4, c4, fold top 1, c5", "--town 1 -o human --folds 1,9")
     expect folds_shown(kept("look 0", "--folds 6,0")) == "5,0 6,0"
     expect read_file("g") == file_of("{start}, fold left 4, draw c4, draw c5")
-    expect folds_shown(kept("look 0, back 0")) == "0,9 1,9 1,9"
+    printed = kept("look 0, back 0")
+    expect folds_shown(printed) == "0,9 1,9 1,9"
+    expect printed.contains("\nTook back 3 moves: fold left 4, draw c4, draw c5.\n")
     expect read_file("g") == file_of(start)
   })
 }
@@ -1067,6 +1079,15 @@ test "the next move or taking back saves the new numbers" with scenarios {
     expect folds_shown(kept("look 0")) == "1,5 2,5"
     expect folds_shown(kept("undo, undo", "--folds 3")) == "2,3 2,3 3,3"
     expect read_file("g") == file_of(start)
+  })
+}
+
+test "back names a handwritten move as it's saved, and none that undo took" with scenarios {
+  with_program(() => {
+    write_file("g", "Town 1\r\n\r\nx  easy\r\nO human\r\nFOLD  left 4")
+    printed = kept("c4, undo, back 0, b1", "-x human --folds 2,5")
+    expect printed.count("Took back") == 1 and printed.contains("Took back 1 move: fold left 4.\n")
+    expect read_file("g") == file_of("town 1, X human, O human, folds 2,5, draw b1")
   })
 }
 

@@ -110,6 +110,12 @@ pub fn moves(history: History) -> Text {
   lines.join("\n")
 }
 
+// Each move is in a form that can be typed again.
+pub fn took_back(taken: [Move]) -> Text {
+  listed = taken.map(move => move_text(move)).join(", ")
+  "Took back {taken.size.with_noun("move", "moves")}: {listed}."
+}
+
 // Ends a preview, with what the move that led to this game would do.
 pub fn forecast(game: Game, move: Move) -> Text {
   var lines = List<Text>()

@@ -84,6 +84,15 @@ fn Session.ask_for_move(edit self, edit input: io.Reader) -> Outcome {
     last Session.save(saved) returned _ and identical(saved, self)
   }
 
+  // `back N` leaves the first N moves, and ends by naming all the others.
+  claim if succeeds and result is :changed {
+    last parse_command returned some(:undo | :play(_))
+      or (last parse_command returned some(:back(number))
+        and @history.moves == (old @history.moves)[..number]
+        and last Console.print(line) returned _
+        and line == messages.took_back((old @history.moves)[number..]))
+  }
+
   claim if succeeds and result is :stopped {
     identical(self, old self) and Session.save never called
   }
@@ -130,7 +139,9 @@ fn Session.ask_for_move(edit self, edit input: io.Reader) -> Outcome {
       :back(number) if number > @history.moves.size => Console.print(messages.no_such_move)
       :back(number) if number == @history.moves.size => Console.print(messages.nothing_to_take_back)
       :back(number) => {
+        report = messages.took_back(@history.moves[number..])
         @back_to(number)
+        Console.print(report)
         return :changed
       }
       :hint => Console.print("Hint: {move_text(@best_move(hint_depth))}")
@@ -166,6 +177,7 @@ fn Session.play(edit self, move: Move) {
 }
 
 fn Session.back_to(edit self, number: Size) {
+  claim @history.moves == (old @history.moves)[..number]
   claim if succeeds { remembers_last_save(@file, old @file) }
 
   @history.back_to(number)
