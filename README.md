@@ -14,6 +14,10 @@ Link your three landmarks first. On each turn, draw one street or spend one of y
   directly on the other. A landmark counts as a street.
 - Each player has three folds, unless `--folds` gives X's number and O's, or one for both, as in
   `--folds 2`. Each is one digit, from 0 to 9.
+- `--folds 0` looks even, but a game with no folds favors O. O's landmarks are X's turned half way
+  around, so O can answer each street with the one opposite, such as h8 for a1, and X has no fold to
+  break the pattern. Such a game usually ends with a shared street of O's that links both players, and
+  so wins for O. Copying beat the medium level in 85 of towns 0 to 99.
 - A fold turns over up to half of the sheet. What it covers is buried for good. The paper is thin, so
   you can still draw on the flap, by its squares' names.
 - Nobody can be cut off. A street that would do that is shared by both players, and a fold that
