@@ -112,6 +112,11 @@ follows a win:
 
     streets: g.txt: line 6: e1 is buried, and can't be drawn on.
 
+A file that was cut short, as by a bad copy, can't be told from a handwritten one, so it may open as
+another game. Cut at the end of a line, it opens at an earlier move. Cut after `folds 4` in
+`folds 4,1`, it has no moves, and gives O four folds. So after copying a file, check that the N in
+"Carrying on after move N" is the move that you left it at. If that's 0, check the counts of folds too.
+
 A failed save also stops the program with 2. If that happens or the program is killed, the file is
 whole, from before that change or after it.
 

@@ -662,6 +662,17 @@ test "a file's own numbers of folds are played by, and kept" with scenarios {
   })
 }
 
+test "a file that's cut short opens, and says how many moves it has" with scenarios {
+  start = "town 1, X human, O human"
+  with_program(() => {
+    write_file("g", file_of("{start}, folds 4,1, draw h3"))
+    expect kept("").contains("\nCarrying on after move 1.\n")
+    write_file("g", "{file_of(start)}folds 4")
+    printed = kept("")
+    expect printed.contains("\nCarrying on after move 0.\n") and folds_shown(printed) == "4,4"
+  })
+}
+
 const two_moves = "town 1\nX human\nO human\ndraw h3\nfold left 4\n"
 
 // A save that fails at its last sync leaves the new file, which a power cut may still turn back
