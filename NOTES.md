@@ -1,11 +1,7 @@
 # Notes
 
 ## Open questions about the spec
-- What if `--folds` gives a player fewer folds than they've already spent in the saved game? The ticket
-  says that the moves stand, but then that player would have folded more often than they're allowed,
-  and the next save would write a file that can't be opened (rules 6, 11 and 12). So the program exits
-  with 2, says how many they've spent, and leaves the file alone. To leave a player with none, give
-  just that number. The alternative is to raise the number to that unasked.
+None.
 
 ## Rules that must always hold
 1. Every square of the map is in the folded sheet exactly once.
@@ -59,6 +55,8 @@
   mark at the start is ignored.
 - A file's `folds` line may have blank lines before it, and may say `3` or `3,3`, but has no space
   beside its comma. One in another form or place gets the error of any line that isn't a move.
+- A `--folds` below what a player has already spent in the saved game is refused, with how many they've
+  spent. To leave a player with none, give just that number.
 - A file's moves are checked against its own numbers of folds, whatever `--folds` says.
 - What's given by `-x`, `-o` and `--folds` reaches an existing file only when its moves next change.
   That save also puts a handwritten file in the exact form.
