@@ -68,7 +68,8 @@ No bug was found.
   through a link. Odd file names and options, closed or full output, and the program piped into itself.
 
 ### For the owner to decide
-NOTES.md or README.md allows each of these, but the first three can lose moves with no warning.
+These have since been settled: 1 and 2 by a change, 3 by a warning in README.md, and 4 as it stood.
+NOTES.md or README.md allowed each of them, but the first three could lose moves with no warning.
 
 1. **A save overwrites whatever is in the file by then.** Start `--town 1 -o human --game g` and leave
    it at the prompt. In a second terminal, play `h3, b7, h4, c7` with `--game g`, and quit. Now type
@@ -115,7 +116,7 @@ No bug was found.
 - Not tried: a file or folder that the player may not write, since the review ran as root.
 
 ### For the owner to decide
-The second review's four points are still open. This one is new, and follows from the rules as written.
+This follows from the rules as written, and has since been settled by a warning in README.md.
 
 1. **With `--folds 0`, O can usually win just by copying X.** O's landmarks are X's turned half way
    around, so O can answer each street with the opposite one: h8 for a1, f5 for c4. With
