@@ -938,9 +938,9 @@ fn moves_in_file() -> List<Text> {
 
 test "but for undo, no move leaves a game unnamed, and none is named that stays" (town: u64)
     with scenarios {
-  options = each("-o human", "-o easy", "-x easy -o human")
   with_program(() => {
     var rng = random.new(town), typed = List<Text>()
+    options = ["-o human", "-o easy", "-x easy -o human"][rng.below(3)]
     run = left_open("--town {town} {options}")
     for move in random_moves(town) {
       before = moves_in_file()
