@@ -1,5 +1,5 @@
 import ./allowance { Allowance }
-import ./examples { move, played }
+import ./helpers { move, played }
 import ./town { Town }
 
 test "it draws a winning street" {

@@ -1,5 +1,5 @@
 import random
-import ./examples { corner_board, fold, scribbled_board }
+import ./helpers { corner_board, fold, scribbled_board }
 import ./grid { all_squares, share_an_edge }
 import ./route { find_route }
 

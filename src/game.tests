@@ -1,6 +1,6 @@
 import random
 import ./allowance { three_each }
-import ./examples { inland_town, move, played, square }
+import ./helpers { inland_town, move, played, square }
 import ./grid { all_squares, steps_between }
 import ./messages
 import ./view

@@ -1,6 +1,6 @@
 import random
 import ./allowance { three_each }
-import ./examples { history_of, move }
+import ./helpers { history_of, move }
 import ./game { all_moves }
 
 test "a history has the game after each of its moves" {

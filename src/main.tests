@@ -8,7 +8,7 @@ import server/scenarios {
   remove_file, run_command, set_disk_fault, start_command, write_file,
 }
 import ./command { move_text }
-import ./examples { seen_at }
+import ./helpers { seen_at }
 import ./game { all_moves }
 import ./referee { expect_fair_game }
 import ./sheet { Edge }

@@ -1,6 +1,6 @@
 // Follows a whole game from what's printed alone, on the model of paper, as an onlooker would.
 import ./allowance { Allowance }
-import ./examples { fold, seen_at }
+import ./helpers { fold, seen_at }
 import ./paper { Paper, are_neighbors, name_of }
 import ./sheet { Edge }
 

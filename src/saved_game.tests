@@ -1,5 +1,5 @@
 import random
-import ./examples { history_of, square }
+import ./helpers { history_of, square }
 import ./game { Game, all_moves }
 import ./town { Town }
 

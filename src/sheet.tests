@@ -1,4 +1,4 @@
-import ./examples { NarrowWidth, square }
+import ./helpers { NarrowWidth, square }
 import ./grid { all_squares, square_name }
 import ./paper { Paper }
 

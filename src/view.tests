@@ -1,6 +1,6 @@
 import random
 import ./board { Ink }
-import ./examples { NarrowWidth, corner_board, fold, seen_at, square }
+import ./helpers { NarrowWidth, corner_board, fold, seen_at, square }
 import ./paper { Paper, are_neighbors, letter_of, name_of }
 import ./sheet { Edge, Fold }
 import ./town { Town }
