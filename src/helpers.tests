@@ -1,4 +1,4 @@
-// Helpers that let tests write boards with the names of squares, or make them at random.
+// Helpers that let tests write boards, games and files briefly, or make them at random.
 import random
 import ./allowance { Allowance, three_each }
 import ./board { Board, Ink }
@@ -70,6 +70,12 @@ pub fn history_of(moves: Str, town_number: u64 = 1, allowance: Allowance = three
   for text in moves.split(',') { history.play(move(text)) }
   history
 }
+
+// Tests write lines with ", " between them, so a line may hold a bare comma, as "folds 4,1" does.
+pub fn as_lines(listed: Str) -> Text { listed.replace(", ", "\n") }
+
+// The same with a final newline, as in a file that the program saves.
+pub fn file_of(listed: Str) -> Text { as_lines(listed) + "\n" }
 
 // The characters that a player sees at a position in a line, which are blank past its end.
 pub fn seen_at(line: Str, from: Int, count: Int) -> Text {

@@ -8,17 +8,30 @@ import server/scenarios {
   remove_file, run_command, set_disk_fault, start_command, write_file,
 }
 import ./command { move_text }
-import ./helpers { seen_at }
+import ./helpers { as_lines, file_of, seen_at }
 import ./game { all_moves }
 import ./referee { expect_fair_game }
 import ./sheet { Edge }
 
-// Plays with a comma between the lines that are typed. Returns all that's printed.
-fn transcript(typed: Str, options: Str = "-o human", town: u64 = 1) -> Text {
-  result = run_command("--town {town} {options}", input: typed.replace(", ", "\n") + "\n")
+// Runs the program, and types these lines, which have ", " between them.
+fn run_typing(typed: Str, options: Str) -> CommandResult {
+  run_command(options, input: as_lines(typed))
+}
+
+// All that's printed by such a run, which has to succeed.
+fn printed_by(typed: Str, options: Str) -> Text {
+  result = run_typing(typed, options)
   expect result.exit_code == 0 and result.stderr == ""
   result.stdout
 }
+
+// The same for a new game with no file, which is between two people unless the options differ.
+fn transcript(typed: Str, options: Str = "-o human", town: u64 = 1) -> Text {
+  printed_by(typed, "--town {town} {options}")
+}
+
+// The same for a game that's kept in the file g.
+fn kept(typed: Str, options: Str = "") -> Text { printed_by(typed, "--game g {options}") }
 
 const game_over = "The game is over:\n"
 const play_on = "Type \"undo\" or \"back N\" to play on.\n"
@@ -169,6 +182,15 @@ test "help's rules end with who wins, and what ~ means" with scenarios {
 
 test "the game stops at the end of the input, in a random town if none is given" with scenarios {
   with_program(() => expect run_command("").stdout.ends_with("The game is unfinished.\n"))
+}
+
+test "the last line needs no newline, and a blank one isn't understood" with scenarios {
+  typed = each("h3", "quit", won_by_x)
+  with_program(() => {
+    expect run_command("--town 1 -o human", input: file_of(typed))
+      == CommandResult { exit_code: 0, stdout: transcript(typed) }
+    expect answers(", h3")[1] == "{messages.not_understood}\n"
+  })
 }
 
 test "a wrong option is refused" with scenarios {
@@ -528,20 +550,6 @@ test "a person who loses to the computer can undo their last move" with scenario
   })
 }
 
-// Plays with the game kept in the file g.
-fn run_kept(typed: Str, options: Str = "") -> CommandResult {
-  run_command("--game g {options}", input: typed.replace(", ", "\n"))
-}
-
-fn kept(typed: Str, options: Str = "") -> Text {
-  result = run_kept(typed, options)
-  expect result.exit_code == 0 and result.stderr == ""
-  result.stdout
-}
-
-// A file's text, from its lines with commas between them.
-fn file_of(lines: Str) -> Text { lines.replace(", ", "\n") + "\n" }
-
 test "a new game is saved at once, and plays as it would without a file" with scenarios {
   with_program(() => {
     expect kept("", "--town 7 -x human") == transcript("quit", "", 7)
@@ -627,7 +635,8 @@ test "a finished game opens at its win, and only a person is asked what next" wi
 
 fn expect_refused(contents: [u8], reason: Str, options: Str = "") {
   write_file("g", contents)
-  expect run_kept("a1", options) == CommandResult { exit_code: 2, stderr: "streets: g: {reason}\n" }
+  expect run_typing("a1", "--game g {options}")
+    == CommandResult { exit_code: 2, stderr: "streets: g: {reason}\n" }
   expect read_file_bytes("g") == copy contents
 }
 
@@ -697,7 +706,7 @@ test "a failed save stops the program before the change is shown" with scenarios
     write_file("g", two_moves)
     (turn, _) = kept("").cut_text("The game is unfinished.")
     set_disk_fault(:full)
-    result = run_kept("{typed}, show")
+    result = run_typing("{typed}, show", "--game g")
     expect result.exit_code == 2
       and result.stdout == turn
       and result.stderr.starts_with("streets: ")
@@ -709,7 +718,7 @@ test "the computer's move isn't shown either, if it can't be saved" with scenari
   with_program(() => {
     write_file("g", two_moves)
     set_disk_fault(:full)
-    result = run_kept("", "-x easy")
+    result = run_typing("", "--game g -x easy")
     expect result.exit_code == 2 and result.stdout.ends_with(" and has 2 folds.\n")
     expect result.stdout.count("FLAT") == 1 and read_file("g") == two_moves
   })
@@ -872,7 +881,7 @@ test "a new game or the computer's move only misses a change just before it take
       (result, written) = sim.pause_at_file_operation(
         operation,
         1m,
-        () => run_kept("", if is_new { "--town 1" } else { "-x easy" }),
+        () => run_typing("", if is_new { "--game g --town 1" } else { "--game g -x easy" }),
         _ => write_notes(),
       )
       if operation == file_operations { expect written is none }
@@ -1061,7 +1070,7 @@ test "three folds each is the same game and file as without the option" with sce
 test "any other --folds is a wrong option, and makes no file" with scenarios {
   value = each("", "=", " 10", " 04", " -1", " +4", " two", " 4,", " ,1", " 4,10", " 4,1,2", " 4 1")
   with_program(() => {
-    result = run_kept("h3", "--folds{value}")
+    result = run_typing("h3", "--game g --folds{value}")
     expect result.exit_code == 2 and result.stdout == "" and result.stderr.starts_with("streets: ")
     expect read_file("g") is none
   })
@@ -1145,7 +1154,7 @@ test "whatever --folds says each time, the game that's left opens again" (
     for folds in given {
       before = read_file("g") else panic("no file")
       typed = random_moves(rng.next()).first_items(rng.below(60)).join(", ")
-      result = run_kept("{typed}, back {rng.below(20)}, show, moves", "--folds {folds}")
+      result = run_typing("{typed}, back {rng.below(20)}, show, moves", "--game g --folds {folds}")
 
       // The moves are the file's last lines, and X makes the first.
       moves = before.lines()[3..].filter(line => not line.starts_with("folds "))

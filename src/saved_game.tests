@@ -1,5 +1,5 @@
 import random
-import ./helpers { history_of, square }
+import ./helpers { as_lines, history_of, square }
 import ./game { Game, all_moves }
 import ./town { Town }
 
@@ -47,46 +47,48 @@ test "a line of folds in another form is a bad line" {
   }
 }
 
-// Where and why a file is refused. The lines are given with commas between them.
+// Where and why a file of these lines is refused.
 fn first_bad_line(lines: Str) -> (Int, Problem)? {
-  _ = SavedGame.parse(lines.replace(",", "\n")) catch bad { return (bad.number, bad.problem) }
+  _ = SavedGame.parse(as_lines(lines)) catch bad { return (bad.number, bad.problem) }
   none
 }
 
 test first_bad_line {
-  ""                                    => (1, :no_town)
-  ",,X human,O human,"                  => (3, :no_town)
-  "town"                                => (1, :no_town)
-  "town -1"                             => (1, :no_town)
-  "town 1 2"                            => (1, :no_town)
-  "town 18446744073709551616"           => (1, :no_town)
-  "town 18446744073709551615"           => (2, :no_seat(:x))
-  "town 1,O human,X human,"             => (2, :no_seat(:x))
-  "town 1,X expert,O human,"            => (2, :no_seat(:x))
-  "town 1,X human,"                     => (3, :no_seat(:o))
-  "town 1,X human,,h3,"                 => (4, :no_seat(:o))
-  "town 1,X human,O human"              => none
-  "town 1,X human,O human,O easy,"      => (4, :not_a_move)
-  "town 1,X human,O human,h3,undo,"     => (5, :not_a_move)
-  "town 1,X human,O human,try h3,"      => (4, :not_a_move)
-  "town 1,X human,O human,fold left 5," => (4, :refused(:too_wide))
-  "town 1,X human,O human,,fold left 4,draw e1,draw z9," => (6, :refused(:buried(square("e1"))))
+  ""                                        => (1, :no_town)
+  ", , X human, O human, "                  => (3, :no_town)
+  "town"                                    => (1, :no_town)
+  "town -1"                                 => (1, :no_town)
+  "town 1 2"                                => (1, :no_town)
+  "town 18446744073709551616"               => (1, :no_town)
+  "town 18446744073709551615"               => (2, :no_seat(:x))
+  "town 1, O human, X human, "              => (2, :no_seat(:x))
+  "town 1, X expert, O human, "             => (2, :no_seat(:x))
+  "town 1, X human, "                       => (3, :no_seat(:o))
+  "town 1, X human, , h3, "                 => (4, :no_seat(:o))
+  "town 1, X human, O human"                => none
+  "town 1, X human, O human, O easy, "      => (4, :not_a_move)
+  "town 1, X human, O human, h3, undo, "    => (5, :not_a_move)
+  "town 1, X human, O human, try h3, "      => (4, :not_a_move)
+  "town 1, X human, O human, fold left 5, " => (4, :refused(:too_wide))
+  "town 1, X human, O human, , fold left 4, draw e1, draw z9, " => (6, :refused(:buried(square("e1"))))
 }
 
 test first_bad_line {
-  "folds 2,town 1,X human,O human"             => (1, :no_town)
-  "town 1,folds 2,X human,O human"             => (2, :no_seat(:x))
-  "town 1,X human,folds 2,O human"             => (3, :no_seat(:o))
-  "town 1,X human,O human,folds 2"             => none
-  "town 1,X human,O human,,folds 2,,folds 2"   => (7, :not_a_move)
-  "town 1,X human,O human,h3,folds 2"          => (5, :not_a_move)
-  "town 1,X human,O human,folds 0,fold left 4" => (5, :refused(:no_folds_left))
+  "folds 2, town 1, X human, O human"                    => (1, :no_town)
+  "town 1, folds 2, X human, O human"                    => (2, :no_seat(:x))
+  "town 1, X human, folds 2, O human"                    => (3, :no_seat(:o))
+  "town 1, X human, O human, folds 2"                    => none
+  "town 1, X human, O human, folds 4,1"                  => none
+  "town 1, X human, O human, , folds 2, , folds 2"       => (7, :not_a_move)
+  "town 1, X human, O human, h3, folds 2"                => (5, :not_a_move)
+  "town 1, X human, O human, folds 0, fold left 4"       => (5, :refused(:no_folds_left))
+  "town 1, X human, O human, folds 4,0, h3, fold left 4" => (6, :refused(:no_folds_left))
 }
 
 test "nothing but blank lines may follow a win" {
-  won = "town 1,X human,O human,h3,b7,h4,c7,g4,c6,f4,c5,f5,c4,f6,d6,fold left 4,"
-  expect first_bad_line("{won}, ,") is none
-  expect first_bad_line("{won}{each("a1", "h3", "back 0")},") == (17, :after_win)
+  won = "town 1, X human, O human, h3, b7, h4, c7, g4, c6, f4, c5, f5, c4, f6, d6, fold left 4"
+  expect first_bad_line("{won}, ,  , ") is none
+  expect first_bad_line("{won}, {each("a1", "h3", "back 0")}, ") == (17, :after_win)
 }
 
 test "a game reads back as it was, after every move" (
@@ -109,19 +111,19 @@ test "a game reads back as it was, after every move" (
 
 test "a file of random moves is refused just where the rules stop it" (town: u64) {
   var game = Game.new(Town.numbered(town), three_each), rng = random.new(town)
-  var lines = "town {town},X human,O easy", number = 4
+  var lines = "town {town}, X human, O easy", number = 4
   loop {
     move = all_moves[rng.below(all_moves.size)]
-    longer = "{lines},{move_text(move)}"
+    longer = "{lines}, {move_text(move)}"
     if game.victory() is not none {
       expect first_bad_line(longer) == (number, :after_win)
-      expect SavedGame.parse(lines.replace(",", "\n")).history.game() == game
+      expect SavedGame.parse(as_lines(lines)).history.game() == game
       return
     }
 
     game = game.after(move) catch reason {
       if rng.below(8) == 0 {
-        expect first_bad_line("{longer},z9") == (number, :refused(reason))
+        expect first_bad_line("{longer}, z9") == (number, :refused(reason))
       }
 
       continue
