@@ -1,6 +1,6 @@
 import random
 import ./allowance { three_each }
-import ./helpers { inland_town, move, played, square }
+import ./helpers { inland_town, move, played, random_game, square }
 import ./grid { all_squares, steps_between }
 import ./messages
 import ./view
@@ -104,17 +104,6 @@ test "a shared street that links both players' landmarks wins for its maker" {
   }
 }
 
-// Makes a random move that's allowed, with a fold about one time in five.
-fn random_turn(game: Game, edit rng: random.Rng) -> Game {
-  var moves = copy all_moves
-  rng.shuffle(edit moves)
-  for move in moves {
-    return game.after(move) catch _ { continue }
-  }
-
-  panic("there's always a move")
-}
-
 // Whether the player would have a route if they drew on every open square. This uses neither the
 // count of streets nor `has_way`, so it also checks what the claims mean by a way.
 fn could_still_win(take board: Board, player: Player) -> Bool {
@@ -129,12 +118,9 @@ test "a random game keeps a way open for both players, and ends with a winner" (
   seed: u64,
   allowance: Allowance,
 ) {
-  var rng = random.new(seed), game = Game.new(Town.numbered(seed), allowance), turns = 0
-  while game.victory() is none {
-    game = random_turn(game, edit rng)
-    turns += 1
-    expect turns <= 58 + allowance.x + allowance.o
-
+  history = random_game(seed, allowance)
+  expect history.moves.size <= 58 + allowance.x + allowance.o
+  for game in history.games {
     for player in Player.all {
       expect could_still_win(game.board, player)
       fresh = streets_needed(game.board, Contacts.of(game.board.sheet), player)
@@ -179,13 +165,7 @@ test "however a random game could end on its last turn, help has said so" (
   seed: u64,
   allowance: Allowance,
 ) {
-  var rng = random.new(seed), game = Game.new(Town.numbered(seed), allowance)
-  loop {
-    next = random_turn(game, edit rng)
-    if next.victory() is not none { break }
-    game = next
-  }
-
+  [.., game, _] = random_game(seed, allowance).games else panic("no game is won at its start")
   for move in all_moves { expect_ending_as_help_says(game, move) }
 }
 
@@ -218,13 +198,12 @@ test "in a random game, no street is shared and no fold refused without its reas
   seed: u64,
   allowance: Allowance,
 ) {
-  var rng = random.new(seed), game = Game.new(Town.numbered(seed), allowance)
-  while game.victory() is none {
+  var rng = random.new(seed)
+  history = random_game(seed, allowance)
+  for game in history.games[..history.moves.size] {
     for _ in 0..4 {
       expect_fair_answer(game, all_moves[rng.below(all_moves.size)])
     }
-
-    game = random_turn(game, edit rng)
   }
 }
 

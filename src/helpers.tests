@@ -3,7 +3,7 @@ import random
 import ./allowance { Allowance, three_each }
 import ./board { Board, Ink }
 import ./command { parse_move }
-import ./game { Game, Move }
+import ./game { Game, Move, all_moves }
 import ./grid { Square, parse_square, square_count }
 import ./history { History }
 import ./sheet { Edge, FlapWidth, Fold }
@@ -68,6 +68,26 @@ pub fn played(moves: Str, town: Town = corner_town(), allowance: Allowance = thr
 pub fn history_of(moves: Str, town_number: u64 = 1, allowance: Allowance = three_each) -> History {
   var history = History.new(town_number, allowance)
   for text in moves.split(',') { history.play(move(text)) }
+  history
+}
+
+// A whole game of random moves that the rules allow, in the town with the seed's number. Most folds
+// are refused, so a test that wants many can make each `fold_weight` times as likely as a street.
+pub fn random_game(seed: u64, allowance: Allowance, fold_weight: Int = 1) -> History {
+  var moves = copy all_moves
+  for _ in 1..fold_weight { moves.append(all_moves.filter(next => next is :fold(_))) }
+
+  var history = History.new(seed, allowance), rng = random.new(seed)
+  while history.game().victory() is none {
+    rng.shuffle(edit moves)
+    allowed = moves.first_where(next => {
+      _ = history.game().after(next) catch _ { return false }
+      true
+    })
+
+    history.play(allowed else panic("there's always a move"))
+  }
+
   history
 }
 

@@ -1,7 +1,6 @@
 import random
 import ./allowance { three_each }
-import ./helpers { history_of, move }
-import ./game { all_moves }
+import ./helpers { history_of, move, random_game }
 
 test "a history has the game after each of its moves" {
   history = history_of("h3, fold left 4")
@@ -61,13 +60,11 @@ test "a new allowance changes only the counts of a random game, or is too low" (
   first: Allowance,
   second: Allowance,
 ) {
-  var history = History.new(town, first), rng = random.new(town)
+  var history = random_game(town, first, fold_weight: 9), rng = random.new(town)
+  if each(true, false) { history.back_to(rng.below(history.moves.size)) }
+
   var made: List<[Int; 2]> = [[0, 0]]  // How many folds X and O had made, after each move.
-  moves = all_moves + all_moves.filter(move => move is :fold(_)).flat_map(fold => [fold; 8])
-  for _ in 0..rng.below(600) {
-    if history.game().victory() is not none { break }
-    (next, number) = (moves[rng.below(moves.size)], history.moves.size)
-    history.play(next) catch _ { continue }
+  for number, next in history.moves {
     made.push(made[number])
     if next is :fold(_) { made[number + 1][number % 2] += 1 }
   }

@@ -1,7 +1,6 @@
 import random
-import ./helpers { as_lines, history_of, square }
-import ./game { Game, all_moves }
-import ./town { Town }
+import ./helpers { as_lines, history_of, random_game, square }
+import ./game { all_moves }
 
 const example = "town 1\nX human\nO medium\ndraw h3\nfold left 4\n"
 
@@ -97,40 +96,29 @@ test "a game reads back as it was, after every move" (
   o: Seat,
   folds: Allowance,
 ) {
-  var saved = SavedGame { history: History.new(town, folds), x, o }, rng = random.new(town)
-  loop {
+  var saved = SavedGame { history: History.new(town, folds), x, o }
+  expect SavedGame.parse(saved.text()) == saved
+  for move in random_game(town, folds).moves {
+    saved.history.play(move)
     expect SavedGame.parse(saved.text()) == saved
-    if saved.history.game().victory() is not none { break }
-
-    before = saved.history.moves.size
-    while saved.history.moves.size == before {
-      saved.history.play(all_moves[rng.below(all_moves.size)]) catch _ {}
-    }
   }
 }
 
 test "a file of random moves is refused just where the rules stop it" (town: u64) {
-  var game = Game.new(Town.numbered(town), three_each), rng = random.new(town)
-  var lines = "town {town}, X human, O easy", number = 4
-  loop {
-    move = all_moves[rng.below(all_moves.size)]
-    longer = "{lines}, {move_text(move)}"
-    if game.victory() is not none {
-      expect first_bad_line(longer) == (number, :after_win)
-      expect SavedGame.parse(as_lines(lines)).history.game() == game
-      return
+  history = random_game(town, three_each)
+  var lines = "town {town}, X human, O easy", rng = random.new(town)
+  for at, move in history.moves {
+    other = all_moves[rng.below(all_moves.size)]
+    _ = history.games[at].after(other) catch reason {
+      expect first_bad_line("{lines}, {move_text(other)}, z9") == (4 + at, :refused(reason))
     }
 
-    game = game.after(move) catch reason {
-      if rng.below(8) == 0 {
-        expect first_bad_line("{longer}, z9") == (number, :refused(reason))
-      }
-
-      continue
-    }
-
-    (lines, number) = (longer, number + 1)
+    lines.add(", {move_text(move)}")
   }
+
+  expect SavedGame.parse(as_lines(lines)).history == history
+  late = move_text(all_moves[rng.below(all_moves.size)])
+  expect first_bad_line("{lines}, {late}") == (4 + history.moves.size, :after_win)
 }
 
 test "a damaged file is refused at the damage or later, or is a game" (position: u8, byte: u8?) {
