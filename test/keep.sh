@@ -68,9 +68,3 @@ for option in '' '--folds=9'; do
   [ "$code" = 2 ] && [ ! -s out ] || fail "a huge number of folds exited with $code"
   grep -q "line 4: Expected a move" errors || fail "it got: $(cat errors)"
 done
-
-# A number of ten million digits is past the last move.
-for command in look back; do
-  { printf '%s ' "$command"; head -c 10000000 /dev/zero | tr '\0' 9; } | "$PROGRAM" --town 1 > out
-  grep -q "^There's no such move" out || fail "a huge number wasn't past the end for $command"
-done

@@ -24,6 +24,12 @@ for command in 'fold' 'try fold'; do
   grep -q '^X draws c4' out || fail "a huge width cost a turn for $command"
 done
 
+# A number of ten million digits is past the last move.
+for command in look back; do
+  { printf '%s ' "$command"; head -c 10000000 /dev/zero | tr '\0' 9; } | "$PROGRAM" --town 1 > out
+  grep -q "^There's no such move" out || fail "a huge number wasn't past the end for $command"
+done
+
 # Input that can't be read, such as a folder, exits with 2.
 code=0
 "$PROGRAM" --town 1 < . > out 2> errors || code=$?
