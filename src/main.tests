@@ -8,10 +8,33 @@ import server/scenarios {
   remove_file, run_command, set_disk_fault, start_command, write_file,
 }
 import ./command { move_text }
-import ./helpers { as_lines, file_of, seen_at }
 import ./game { all_moves }
+import ./helpers { as_lines, file_of, seen_at }
 import ./referee { expect_fair_game }
 import ./sheet { Edge }
+
+const won_by_x = "h3, b7, h4, c7, g4, c6, f4, c5, f5, c4, f6, d6, fold left 4"
+const game_over = "The game is over:\n"
+const play_on = "Type \"undo\" or \"back N\" to play on.\n"
+
+// The file of a game that has just begun, with X to move.
+const two_moves = "town 1\nX human\nO human\ndraw h3\nfold left 4\n"
+
+// A handwritten file of a game that X has won.
+const finished_file =
+  "Town 34\r\nx  Human\r\nO human\r\n\r\nfold right 4\r\nFOLD  right 1\r\nh5\r\ng5\r\n"
+    + "g2\r\nh8\r\ng4\r\nh2\r\nh6\r\nG1\r\n\r\ndraw h7\r\n g3"
+
+// Lines to type. Every square is tried, so the game has to end. Most folds are refused, so they're
+// tried often.
+fn random_moves(seed: u64) -> List<Text> {
+  var moves = copy all_moves, rng = random.new(seed)
+  for _ in 0..rng.below(16) { moves.append(all_moves.filter(move => move is :fold(_))) }
+  rng.shuffle(edit moves)
+  moves.map(move => move_text(move))
+}
+
+fn with_program(scene: fn()) { scenarios.run(main, autostart: false, scene) }
 
 // Runs the program, and types these lines, which have ", " between them.
 fn run_typing(typed: Str, options: Str) -> CommandResult {
@@ -33,9 +56,6 @@ fn transcript(typed: Str, options: Str = "-o human", town: u64 = 1) -> Text {
 // The same for a game that's kept in the file g.
 fn kept(typed: Str, options: Str = "") -> Text { printed_by(typed, "--game g {options}") }
 
-const game_over = "The game is over:\n"
-const play_on = "Type \"undo\" or \"back N\" to play on.\n"
-
 // What's printed before the first prompt, and then in answer to each line, without the prompts.
 fn answers(typed: Str, town: u64 = 1) -> List<Text> {
   printed = transcript(typed, town: town)
@@ -46,9 +66,51 @@ fn answers(typed: Str, town: u64 = 1) -> List<Text> {
 
 fn last_answer(typed: Str, town: u64 = 1) -> Text { answers(typed, town)[typed.count(", ") + 1] }
 
-fn with_program(scene: fn()) { scenarios.run(main, autostart: false, scene) }
+fn is_asking(printed: Str) -> Bool {
+  printed.ends_with(" to move:\n") or printed.ends_with(game_over)
+}
 
-const won_by_x = "h3, b7, h4, c7, g4, c6, f4, c5, f5, c4, f6, d6, fold left 4"
+// Starts a run that keeps its game in a file, and leaves it at its first prompt.
+fn left_open(options: Str = "", file: Str = "g") -> HostProcess {
+  run = start_command("--game {file} {options}")
+  expect becomes_true(1m, () => is_asking(run.stdout()))
+  run
+}
+
+// Types a line, and returns what's printed until the run asks again or exits.
+fn reply(run: HostProcess, line: Str) -> Text {
+  seen = run.stdout().size
+  run.type_text("{line}\n")
+  expect becomes_true(1m, () => run.exit_code() is not none or is_asking(run.stdout()[seen..]))
+  run.stdout()[seen..]
+}
+
+// Expects that a file with these contents gets only this error, and is left as it was.
+fn expect_refused(contents: [u8], reason: Str, options: Str = "") {
+  write_file("g", contents)
+  expect run_typing("a1", "--game g {options}")
+    == CommandResult { exit_code: 2, stderr: "streets: g: {reason}\n" }
+  expect read_file_bytes("g") == copy contents
+}
+
+// All that was printed from the last maps on.
+fn last_screen(printed: Str) -> Str { printed.split_text("FLAT").last() else panic("no map") }
+
+// The last maps that were printed, with the counts, the allowed folds and whose turn it is.
+fn position(printed: Str) -> Text {
+  (screen, _) = last_screen(printed).cut_text(" to move:")
+  screen
+}
+
+// The folds that X and O had, each time that the counts were printed, as in "4,1 3,1".
+fn folds_shown(printed: Str) -> Text {
+  printed.lines()
+    .filter_map(line => {
+      ["X", "needs", _, _, _, _, x, .., o, _] = line.words().list() else return none
+      "{x},{o}"
+    })
+    .join(" ")
+}
 
 test "a game ends with the winner's route, and quit or the end of input adds nothing"
     with scenarios {
@@ -57,14 +119,6 @@ test "a game ends with the winner's route, and quit or the end of input adds not
     expect printed.contains("X folds 4 columns over from the left.\n")
     expect printed.ends_with("\nX wins: [h2]-h3-h4~[a4]~h4-g4-f4-f5-f6-[f7]\n{game_over}")
   })
-}
-
-// Every square is tried, so the game has to end. Most folds are refused, so they're tried often.
-fn random_moves(seed: u64) -> List<Text> {
-  var moves = copy all_moves, rng = random.new(seed)
-  for _ in 0..rng.below(16) { moves.append(all_moves.filter(move => move is :fold(_))) }
-  rng.shuffle(edit moves)
-  moves.map(move => move_text(move))
 }
 
 test "people who type at random get a fair game, and a true route" (town: u64, folds: Allowance)
@@ -357,8 +411,6 @@ test "a hint names a winning move, and doesn't make it" with scenarios {
   })
 }
 
-fn last_screen(printed: Str) -> Str { printed.split_text("FLAT").last() else panic("no map") }
-
 test "undo takes back a move and the computer's reply, and returns a fold" with scenarios {
   with_program(() => {
     expect last_screen(transcript("h3, fold left 4, undo", "-o easy"))
@@ -392,12 +444,6 @@ test "when the computer moved first, undo leaves its opening move" with scenario
     undone = transcript("b7, c7, undo, undo", options)
     expect undone.count("FLAT") == 8 and last_screen(undone) == last_screen(opening)
   })
-}
-
-// The last maps that were printed, with the counts, the allowed folds and whose turn it is.
-fn position(printed: Str) -> Text {
-  (screen, _) = last_screen(printed).cut_text(" to move:")
-  screen
 }
 
 test "after any undos, previews and refusals, only the standing moves count" (town: u64)
@@ -610,17 +656,14 @@ test "the file is rewritten only when the moves change" with scenarios {
   })
 }
 
-const lost = "Town 34\r\nx  Human\r\nO human\r\n\r\nfold right 4\r\nFOLD  right 1\r\nh5\r\ng5\r\n"
-  + "g2\r\nh8\r\ng4\r\nh2\r\nh6\r\nG1\r\n\r\ndraw h7\r\n g3"
-
 test "a finished game opens at its win, and only a person is asked what next" with scenarios {
   route = "\nX wins: [a5]~h5-g5-[g6]-g5-g4-g3-g2-g1-[h1]\n"
   with_program(() => {
-    write_file("g", lost)
+    write_file("g", finished_file)
     opened = kept("")
     expect opened.contains("\nCarrying on after move 12.\n") and opened.ends_with(route + game_over)
     expect kept("back 0", "-x easy -o easy") + game_over == opened
-    expect read_file("g") == lost
+    expect read_file("g") == finished_file
 
     printed = kept("moves, back 1")
     last_move = "12. O draws g3. X can't do without it, so it's shared. Needs: X 0, O 1."
@@ -631,13 +674,6 @@ test "a finished game opens at its win, and only a person is asked what next" wi
     expect printed.ends_with("O can fold right 1.\nO to move:\nThe game is unfinished.\n")
     expect read_file("g") == file_of("town 34, X human, O human, fold right 4")
   })
-}
-
-fn expect_refused(contents: [u8], reason: Str, options: Str = "") {
-  write_file("g", contents)
-  expect run_typing("a1", "--game g {options}")
-    == CommandResult { exit_code: 2, stderr: "streets: g: {reason}\n" }
-  expect read_file_bytes("g") == copy contents
 }
 
 test "a file that's unfit gets only an error, and is left as it was" with scenarios {
@@ -681,8 +717,6 @@ test "a file that's cut short opens, and says how many moves it has" with scenar
     expect printed.contains("\nCarrying on after move 0.\n") and folds_shown(printed) == "4,4"
   })
 }
-
-const two_moves = "town 1\nX human\nO human\ndraw h3\nfold left 4\n"
 
 // A save that fails at its last sync leaves the new file, which a power cut may still turn back
 // into the old one. Either is allowed after a failed save, and a run that changes no move writes
@@ -740,25 +774,6 @@ test "a move that's been shown outlasts a kill" with scenarios {
     process.signal(:kill)
     expect read_file("g") == file_of("town 1, X human, O easy, draw h3, draw c4")
   })
-}
-
-fn is_asking(printed: Str) -> Bool {
-  printed.ends_with(" to move:\n") or printed.ends_with(game_over)
-}
-
-// Starts a run that keeps its game in a file, and leaves it at its first prompt.
-fn left_open(options: Str = "", file: Str = "g") -> HostProcess {
-  run = start_command("--game {file} {options}")
-  expect becomes_true(1m, () => is_asking(run.stdout()))
-  run
-}
-
-// Types a line, and returns what's printed until the run asks again or exits.
-fn reply(run: HostProcess, line: Str) -> Text {
-  seen = run.stdout().size
-  run.type_text("{line}\n")
-  expect becomes_true(1m, () => run.exit_code() is not none or is_asking(run.stdout()[seen..]))
-  run.stdout()[seen..]
 }
 
 const changed_error =
@@ -822,7 +837,7 @@ test "whoever else uses the file, a save only replaces what its run last read or
     for step in 0..30 {
       open.retain(twins => twins.run.exit_code() is none)
       if open.is_empty() or rng.below(8) == 0 {
-        if read_file("g") is some(text) and not opens(text) { write_file("g", lost) }
+        if read_file("g") is some(text) and not opens(text) { write_file("g", finished_file) }
         town = if read_file("g") is none { "--town 1" } else { "" }
         open.push(Twins.open("{town} -o {["human", "easy"][rng.below(2)]}", "twin{step}"))
       } else if rng.below(4) == 0 {
@@ -1014,16 +1029,6 @@ test "through a whole game, moves and look bring back what was printed at the ti
 
     expect seen[made.size + 1..looks.size].all(answer => answer == "There's no such move.\n")
   })
-}
-
-// The folds that X and O had, each time that the counts were printed, as in "4,1 3,1".
-fn folds_shown(printed: Str) -> Text {
-  printed.lines()
-    .filter_map(line => {
-      ["X", "needs", _, _, _, _, x, .., o, _] = line.words().list() else return none
-      "{x},{o}"
-    })
-    .join(" ")
 }
 
 test "--folds gives each player their own number, for moves, try, undo and look" with scenarios {
