@@ -2,10 +2,9 @@
 // In town 1, X has h2, a4 and f7, and O has c2, h5 and a7.
 import file_details
 import random
-import sim
 import server/scenarios {
   CommandResult, HostProcess, becomes_true, check_all_or_nothing, read_file, read_file_bytes,
-  remove_file, run_command, set_disk_fault, start_command, write_file,
+  run_command, set_disk_fault, start_command, write_file,
 }
 import ./command { move_text }
 import ./game { all_moves }
@@ -15,13 +14,14 @@ import ./sheet { Edge }
 
 pub const won_by_x = "h3, b7, h4, c7, g4, c6, f4, c5, f5, c4, f6, d6, fold left 4"
 pub const game_over = "The game is over:\n"
+
 const play_on = "Type \"undo\" or \"back N\" to play on.\n"
 
 // The file of a game that has just begun, with X to move.
-const two_moves = "town 1\nX human\nO human\ndraw h3\nfold left 4\n"
+pub const two_moves = "town 1\nX human\nO human\ndraw h3\nfold left 4\n"
 
 // A handwritten file of a game that X has won.
-const finished_file =
+pub const finished_file =
   "Town 34\r\nx  Human\r\nO human\r\n\r\nfold right 4\r\nFOLD  right 1\r\nh5\r\ng5\r\n"
     + "g2\r\nh8\r\ng4\r\nh2\r\nh6\r\nG1\r\n\r\ndraw h7\r\n g3"
 
@@ -37,7 +37,7 @@ pub fn random_moves(seed: u64) -> List<Text> {
 pub fn with_program(scene: fn()) { scenarios.run(main, autostart: false, scene) }
 
 // Runs the program, and types these lines, which have ", " between them.
-fn run_typing(typed: Str, options: Str) -> CommandResult {
+pub fn run_typing(typed: Str, options: Str) -> CommandResult {
   run_command(options, input: as_lines(typed))
 }
 
@@ -522,145 +522,6 @@ test "a move that's been shown outlasts a kill" with scenarios {
   })
 }
 
-const changed_error =
-  "streets: g: Something else has changed this file, so it wasn't overwritten.\n"
-
-test "a game that was left open doesn't wipe out later play" with scenarios {
-  with_program(() => {
-    first = left_open("--town 1 -o human")
-    _ = kept("h3, b7, h4, c7, quit")
-    printed = reply(first, "a1")
-    expect read_file("g") == file_of("town 1, X human, O human, draw h3, draw b7, draw h4, draw c7")
-    expect printed == "" and first.exit_code() == 2 and first.stderr() == changed_error
-  })
-}
-
-// A run on g, and a twin that's typed the same lines but has a file to itself. So the twin's file
-// always holds what the run last read or wrote.
-type Twins { run: HostProcess, twin: HostProcess, twin_file: Text }
-
-fn Twins.open(options: Str, twin_file: Str) -> Twins {
-  if read_file_bytes("g") is some(bytes) { write_file(twin_file, bytes) }
-  Twins { run: left_open(options), twin: left_open(options, twin_file), twin_file }
-}
-
-// Expects the run to do just as its twin does, unless that would overwrite what it hasn't seen.
-fn Twins.type_line(self, line: Str) {
-  (found, known) = (read_file_bytes("g"), read_file_bytes(@twin_file))
-  (printed, undisturbed) = (reply(@run, line), reply(@twin, line))
-  saves = undisturbed.contains("FLAT") and line is not "show" | "look 0" | "try a1"
-  if saves and found is not none and found != known {
-    expect read_file_bytes("g") == found
-    expect printed == "" and @run.exit_code() == 2 and @run.stderr() == changed_error
-  } else {
-    expect read_file_bytes("g") == if saves { read_file_bytes(@twin_file) } else { found }
-    expect printed == undisturbed and @run.exit_code() is none
-  }
-}
-
-// Does to g what an editor, a copy or a backup might. Many of these leave a good game there.
-fn meddle(edit rng: random.Rng, earlier: [List<u8>]) {
-  var bytes = read_file_bytes("g") else []
-  match rng.below(8) {
-    0 => return remove_file("g")
-    1 => bytes = earlier[rng.below(earlier.size)]
-    2 => bytes.truncate(rng.below(bytes.size + 1))
-    3 => bytes.extend(["\n", "draw d1\n", " "][rng.below(3)])
-    4 => bytes = concat(["\u{feff}", bytes.upper_ascii()])
-    5 if not bytes.is_empty() => bytes[rng.below(bytes.size)] = u8(rng.below(256))
-    6 => bytes.clear()
-    else => {}  // It's written again, just as it was.
-  }
-
-  write_file("g", bytes)
-}
-
-test "whoever else uses the file, a save only replaces what its run last read or wrote" (seed: u64)
-    with scenarios {
-  lines = ["undo", "back 0", "back 1", "back 2", "show", "look 0", "try a1", "moves", "a4", "z"]
-  with_program(() => {
-    var rng = random.new(seed), open = List<Twins>(), earlier: List<List<u8>> = [[]]
-    for step in 0..30 {
-      open.retain(twins => twins.run.exit_code() is none)
-      if open.is_empty() or rng.below(8) == 0 {
-        if read_file("g") is some(text) and not opens(text) { write_file("g", finished_file) }
-        town = if read_file("g") is none { "--town 1" } else { "" }
-        open.push(Twins.open("{town} -o {["human", "easy"][rng.below(2)]}", "twin{step}"))
-      } else if rng.below(4) == 0 {
-        meddle(edit rng, earlier)
-      } else {
-        move = move_text(all_moves[rng.below(all_moves.size)])
-        line: Text = if rng.below(2) == 0 { move } else { lines[rng.below(lines.size)] }
-        open[rng.below(open.size)].type_line(line)
-      }
-
-      if read_file_bytes("g") is some(bytes) { earlier.push(bytes) }
-    }
-  })
-}
-
-fn opens(text: Str) -> Bool {
-  _ = SavedGame.parse(text) catch _ { return false }
-  true
-}
-
-// This is more than a run makes before its first prompt, or in answer to a move.
-const file_operations = 60
-
-test "of two runs that save at the same instant, one keeps its move and the other is told"
-    with scenarios {
-  operation = each(1..=file_operations)
-  with_program(() => {
-    write_file("g", two_moves)
-    (first, second) = (left_open(), left_open())
-    (_, raced) =
-      sim.pause_at_file_operation(operation, 5s, () => reply(first, "b1"), _ => reply(second, "c1"))
-    if operation == file_operations { expect raced is none }
-    if raced is none { _ = reply(second, "c1") }
-
-    (told, drawn) = if first.exit_code() is none { (second, "b1") } else { (first, "c1") }
-    expect read_file("g") == "{two_moves}draw {drawn}\n"
-    expect told.exit_code() == 2 and told.stderr() == changed_error
-    expect not told.stdout().contains(" draws ")
-    expect "{first.stdout()}{second.stdout()}".contains("X draws {drawn}.")
-  })
-}
-
-// Puts other text in g. Returns whether a new file had been written beside it by then.
-fn write_notes() -> Bool {
-  write_file("g", "my notes")
-  scenarios.main_host().edit_disk(disk => disk.files.any((_, bytes) => bytes.starts_with("town ")))
-}
-
-test "a new game or the computer's move only misses a change just before it takes the file's place"
-    with scenarios {
-  is_new = each(true, false)
-  with_program(() => {
-    var refused_when_ready = false
-    for operation in 1..=file_operations {
-      if is_new { remove_file("g") } else { write_file("g", two_moves) }
-      (result, written) = sim.pause_at_file_operation(
-        operation,
-        1m,
-        () => run_typing("", if is_new { "--game g --town 1" } else { "--game g -x easy" }),
-        _ => write_notes(),
-      )
-      if operation == file_operations { expect written is none }
-      was_ready = written else continue
-
-      if result.stderr == changed_error {
-        expect result.exit_code == 2 and read_file("g") == "my notes"
-        expect if is_new { result.stdout == "" } else { result.stdout.ends_with(" has 2 folds.\n") }
-        if was_ready { refused_when_ready = true }
-      } else if read_file("g") != "my notes" {
-        expect was_ready and opens(read_file("g") else "")
-      }
-    }
-
-    expect refused_when_ready  // So the last look comes after the slow part of a save.
-  })
-}
-
 test "a file that can no longer be read is a failed save" with scenarios {
   with_program(() => {
     write_file("g", two_moves)
@@ -668,17 +529,6 @@ test "a file that can no longer be read is a failed save" with scenarios {
     file_details.chmod("g", 0o200)
     expect reply(run, each("b1", "undo", "back 0")) == "" and run.exit_code() == 2
     expect run.stderr() == "streets: \"g\": access is denied\n" and read_file("g") == two_moves
-  })
-}
-
-test "two runs on one file leave one whole game" with scenarios {
-  with_program(() => {
-    write_file("g", two_moves)
-    (first, second) = (start_command("--game g"), start_command("--game g"))
-    expect becomes_true(1m, () => [first, second].all(run => run.stdout().ends_with("to move:\n")))
-    for (run, typed) in [(first, "b1\nb2\nquit\n"), (second, "c1\nquit\n")] { run.type_text(typed) }
-    left = (first.wait_for_exit(1m), second.wait_for_exit(1m), read_file("g"))
-    expect left == (0, 2, "{two_moves}draw b1\ndraw b2\n") or left == (2, 0, "{two_moves}draw c1\n")
   })
 }
 
