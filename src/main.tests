@@ -1,4 +1,5 @@
-// These tests run the real main on a simulated machine.
+// Helpers that run the real main on a simulated machine. The tests that use them are in scenarios/,
+// with a file for each subject.
 // In town 1, X has h2, a4 and f7, and O has c2, h5 and a7.
 import random
 import server/scenarios {
@@ -6,14 +7,12 @@ import server/scenarios {
 }
 import ./command { move_text }
 import ./game { all_moves }
-import ./helpers { as_lines, file_of, seen_at }
-import ./referee { expect_fair_game }
-import ./sheet { Edge }
+import ./helpers { as_lines }
 
 pub const won_by_x = "h3, b7, h4, c7, g4, c6, f4, c5, f5, c4, f6, d6, fold left 4"
 pub const game_over = "The game is over:\n"
 
-const play_on = "Type \"undo\" or \"back N\" to play on.\n"
+pub const play_on = "Type \"undo\" or \"back N\" to play on.\n"
 
 // The file of a game that has just begun, with X to move.
 pub const two_moves = "town 1\nX human\nO human\ndraw h3\nfold left 4\n"
@@ -110,232 +109,4 @@ pub fn folds_shown(printed: Str) -> Text {
       "{x},{o}"
     })
     .join(" ")
-}
-
-test "a game ends with the winner's route, and quit or the end of input adds nothing"
-    with scenarios {
-  with_program(() => {
-    printed = transcript(won_by_x + each("", ", quit, help"))
-    expect printed.contains("X folds 4 columns over from the left.\n")
-    expect printed.ends_with("\nX wins: [h2]-h3-h4~[a4]~h4-g4-f4-f5-f6-[f7]\n{game_over}")
-  })
-}
-
-test "people who type at random get a fair game, and a true route" (town: u64, folds: Allowance)
-    with scenarios {
-  with_program(() => {
-    printed = transcript(random_moves(town).join(", "), "-o human --folds {folds}", town)
-    parts = printed.split_text(game_over).list()
-    expect_fair_game(parts[0], folds)
-    expect parts.last() == "" and parts[1..parts.size - 1].all(part => part == play_on)
-  })
-}
-
-test "computers play a fair game, which ends with a true route" (town: u64, folds: Allowance)
-    with scenarios {
-  with_program(() => {
-    expect_fair_game(transcript("", "-x easy -o easy --folds {folds}", town), folds)
-  })
-}
-
-test "a move that's refused says why, and costs no turn" with scenarios {
-  with_program(() => {
-    printed = transcript("a4, nonsense, fold left 4, e1, fold left 3, fold top 4")
-    for (answer, player) in [
-      ("a4 is already taken.", "X"),
-      (messages.not_understood, "X"),
-      ("e1 is buried, and can't be drawn on.", "O"),
-      ("A flap can't be more than half of the folded sheet.", "O"),
-      ("That fold would leave X no way to link their landmarks.", "O"),
-    ] {
-      expect printed.contains("{player} to move:\n{answer}\n{player} to move:\n")
-    }
-  })
-}
-
-test "a player who has used three folds is offered none, and refused a fourth" with scenarios {
-  with_program(() => {
-    expect transcript("fold top 1, b4, fold left 1, c4, fold bottom 1, d4, fold top 1", town: 12)
-      .contains("X can't fold now.\nX to move:\nYou have no folds left.\nX to move:\n")
-  })
-}
-
-const too_wide = "A flap can't be more than half of the folded sheet.\n"
-
-test "a fold of more than 4 is told that it's too wide" with scenarios {
-  typed =
-    each("fold left 5", "try fold top 12", "fold right 99999999999999999999999", "fold bottom 8")
-  with_program(() => expect transcript(typed).contains("X to move:\n{too_wide}X to move:\n"))
-}
-
-type Wide = Int where it > 4
-type Digit = Int where 0 <= it <= 9
-
-test "any width above 4 is too wide, and costs no turn" (edge: Edge, head: Wide, tail: List<Digit>)
-    with scenarios {
-  fold = "fold {edge.name} {each("", "+", "00")}{head}{tail.map(digit => "{digit}").join("")}"
-  with_program(() => {
-    said = answers("{fold}, try {fold}, h3")
-    expect said[1] == too_wide and said[2] == too_wide and said[3] == last_answer("h3")
-  })
-}
-
-test "a width of 0, a negative one or a word isn't understood" with scenarios {
-  width = each("0", "-5", "five", "-99999999999999999999999", "99999999999999999999999x", "++5")
-  with_program(() => expect last_answer("fold left {width}") == "{messages.not_understood}\n")
-}
-
-test "a player with no folds left is told that, even of a wide fold" with scenarios {
-  with_program(() => {
-    moves = "fold left 4, fold top 1, fold bottom 1, c4, fold bottom 1"
-    said = answers("{moves}, fold left 5, c5, fold left 5, try fold top 9", 23)
-    expect said[6] == too_wide and said[7].starts_with("O draws c5.")
-    expect said[8] == "You have no folds left.\n" and said[9] == said[8]
-  })
-}
-
-test "a shared street is pointed out" with scenarios {
-  with_program(() => {
-    expect transcript("a6, h1, a8, g1, b7")
-      .contains("X draws b7. O can't do without it, so it's shared.")
-  })
-}
-
-test "a link between shared streets isn't drawn as X's" with scenarios {
-  with_program(() => {
-    // O's streets run down column h, from the landmark at h4 over three shared streets to h8.
-    typed = "fold right 4, fold right 1, h5, g5, g2, h8, g4, h2, h6, g1, h7"
-    lines = last_screen(transcript(typed, town: 34)).lines()
-    expect lines[8..17].map(line => seen_at(line, 32, 1)).join("") == "O║+│+│+║o"
-    expect seen_at(lines[10], 28, 5) == "+───+"
-  })
-}
-
-test "show, help and quit" with scenarios {
-  with_program(() => {
-    expect transcript("show").count("FOLDED") == 2
-    expect transcript("help").contains("Nobody can be cut off.")
-    expect transcript("quit, c4").ends_with("X to move:\nThe game is unfinished.\n")
-  })
-}
-
-test "help names no number of folds" with scenarios {
-  with_program(() => expect last_answer("help").contains("\nor spend one of your folds.\n"))
-}
-
-test "help's rules end with who wins, and what ~ means" with scenarios {
-  last_rules = """
-    - Nobody can be cut off. A street that would do that is shared by both players,
-      and a fold that would do it is refused, even one that would win.
-    - A move that links both players wins for whoever made it. A move that links
-      only your rival loses.
-    - In a join or a route, ~ is a step through a fold, as in a4~h4.
-    """
-  with_program(() => expect last_answer("help").contains("squares' names.\n{last_rules}\n\nc4 "))
-}
-
-test "the game stops at the end of the input, in a random town if none is given" with scenarios {
-  with_program(() => expect run_command("").stdout.ends_with("The game is unfinished.\n"))
-}
-
-test "the last line needs no newline, and a blank one isn't understood" with scenarios {
-  typed = each("h3", "quit", won_by_x)
-  with_program(() => {
-    expect run_command("--town 1 -o human", input: file_of(typed))
-      == CommandResult { exit_code: 0, stdout: transcript(typed) }
-    expect answers(", h3")[1] == "{messages.not_understood}\n"
-  })
-}
-
-test "a wrong option is refused" with scenarios {
-  with_program(() => expect run_command("--town -1").exit_code == 2)
-}
-
-test "the computer answers a move, and always in the same way" with scenarios {
-  with_program(() => {
-    printed = transcript("h3", "-o easy")
-    expect printed.contains("X draws h3.") and printed.contains("\nO draws ")
-    expect printed.count("to move:") == 2 and not printed.contains("O to move:")
-    expect transcript("h3", "-o easy") == printed
-  })
-}
-
-test "two computers play to the end, and stop there" with scenarios {
-  with_program(() => {
-    expect transcript("back 0", "-x easy -o easy").lines().last()?.contains(" wins: [") == true
-  })
-}
-
-test "the folds that are allowed are listed" with scenarios {
-  with_program(() => {
-    expect transcript("")
-      .contains("\nX can fold left 4, right 4, top 1, top 4, bottom 1, bottom 4.\n")
-  })
-}
-
-test "show ends with the allowed folds, and a preview doesn't" with scenarios {
-  with_program(() => {
-    said = answers("show, try fold left 4, fold left 4, show")
-    expect said[1].ends_with("\nX can fold left 4, right 4, top 1, top 4, bottom 1, bottom 4.\n")
-    expect not said[2].contains(" can")
-    expect said[4].ends_with("has 3 folds.\nO can't fold now.\n")
-  })
-}
-
-test "all through a game, show brings back all that began the turn" (town: u64) with scenarios {
-  var rng = random.new(town)
-  asides = [
-    "help", "layers", "nonsense", "fold top 9", "try fold left 4", "try d4", "show", "moves",
-    "look 1",
-  ]
-  typed = random_moves(town).map(move => "{asides[rng.below(asides.size)]}, show, {move}")
-  with_program(() => {
-    said = answers(typed.join(", "), town)
-    var turn_start = last_screen(said[0])
-    for at in 1..said.size - 1 by 3 {
-      expect last_screen(said[at + 1]) == turn_start
-      if said[at + 2].contains("FLAT") { turn_start = last_screen(said[at + 2]) }
-    }
-  })
-}
-
-test "the layers can be printed" with scenarios {
-  with_program(() => expect transcript("fold left 4, layers").contains("\n4  d4· c4· b4· a4X\n"))
-}
-
-test "a hint names a winning move, and doesn't make it" with scenarios {
-  with_program(() => {
-    printed = transcript("h3, b7, h4, c7, g4, c6, f4, c5, f5, c4, f6, d6, hint")
-    expect printed.ends_with("Hint: fold left 4\nX to move:\nThe game is unfinished.\n")
-  })
-}
-
-test "help lists moves, look and back after undo" with scenarios {
-  listed = """
-    undo          take back your last move, and the computer's reply
-    moves         list the moves so far
-    look N        see the game as it stood after move N
-    back N        take back every move after move N
-    """
-  with_program(() => expect last_answer("help").contains("\n{listed}\nlayers "))
-}
-
-test "after a win, a move, a preview or a hint is told how to play on" with scenarios {
-  typed = each("a1", "h3", "fold top 1", "fold top 9", "try a1", "try fold top 1", "hint")
-  with_program(() => {
-    expect transcript("{won_by_x}, {typed}").ends_with("{game_over}{play_on}{game_over}")
-  })
-}
-
-test "after a win, show repeats the maps and the route, and the rest work as usual" with scenarios {
-  with_program(() => {
-    said = answers("{won_by_x}, show, look 13, moves, help, layers, resign, back 13, back 14")[13..]
-    expect said[0] == "X folds 4 columns over from the left.\n{said[1]}"
-    expect said[2].ends_with("has 3 folds.\nThat was after move 13.\n")
-      and not said[2].contains("win")
-    expect said[3].ends_with("\n13. X folds 4 columns over from the left. Needs: X 0, O 3.\n")
-    expect said[4] == last_answer("help") and said[5].starts_with("Layer 1")
-    expect said[6] == "{messages.not_understood}\n"
-    expect said[7] == "There's no move to take back.\n" and said[8] == "There's no such move.\n"
-  })
 }
