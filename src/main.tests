@@ -12,8 +12,6 @@ import ./helpers { as_lines }
 pub const won_by_x = "h3, b7, h4, c7, g4, c6, f4, c5, f5, c4, f6, d6, fold left 4"
 pub const game_over = "The game is over:\n"
 
-pub const play_on = "Type \"undo\" or \"back N\" to play on.\n"
-
 // The file of a game that has just begun, with X to move.
 pub const two_moves = "town 1\nX human\nO human\ndraw h3\nfold left 4\n"
 

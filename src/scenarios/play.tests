@@ -4,13 +4,13 @@ import server/scenarios { CommandResult, run_command }
 import /src/allowance { Allowance }
 import /src/helpers { file_of, seen_at }
 import /src/main {
-  answers, game_over, last_answer, last_screen, play_on, random_moves, transcript, with_program,
-  won_by_x,
+  answers, game_over, last_answer, last_screen, random_moves, transcript, with_program, won_by_x,
 }
 import /src/messages
 import /src/referee { expect_fair_game }
 import /src/sheet { Edge }
 
+const play_on = "Type \"undo\" or \"back N\" to play on.\n"
 const too_wide = "A flap can't be more than half of the folded sheet.\n"
 
 type Wide = Int where it > 4
@@ -22,6 +22,12 @@ test "a wrong option is refused" with scenarios {
 
 test "the game stops at the end of the input, in a random town if none is given" with scenarios {
   with_program(() => expect run_command("").stdout.ends_with("The game is unfinished.\n"))
+}
+
+test "quit stops the game, and no later line is read" with scenarios {
+  with_program(
+    () => expect transcript("quit, c4").ends_with("X to move:\nThe game is unfinished.\n")
+  )
 }
 
 test "the last line needs no newline, and a blank one isn't understood" with scenarios {
@@ -55,18 +61,14 @@ test "a player who has used three folds is offered none, and refused a fourth" w
   })
 }
 
-test "a fold of more than 4 is told that it's too wide" with scenarios {
-  typed =
-    each("fold left 5", "try fold top 12", "fold right 99999999999999999999999", "fold bottom 8")
-  with_program(() => expect transcript(typed).contains("X to move:\n{too_wide}X to move:\n"))
-}
-
 test "any width above 4 is too wide, and costs no turn" (edge: Edge, head: Wide, tail: List<Digit>)
     with scenarios {
-  fold = "fold {edge.name} {each("", "+", "00")}{head}{tail.map(digit => "{digit}").join("")}"
+  drawn = "{head}{tail.map(digit => "{digit}").join("")}"
+  width: Text = each("5", "8", "12", "99999999999999999999999", drawn, "+{drawn}", "00{drawn}")
   with_program(() => {
-    said = answers("{fold}, try {fold}, h3")
-    expect said[1] == too_wide and said[2] == too_wide and said[3] == last_answer("h3")
+    asked = "X to move:\n"
+    expect transcript("fold {edge.name} {width}, try fold {edge.name} {width}, h3")
+      == transcript("h3").replace(asked, "{asked}{too_wide}{asked}{too_wide}{asked}")
   })
 }
 
@@ -108,8 +110,10 @@ test "the folds that are allowed are listed" with scenarios {
   })
 }
 
-test "show ends with the allowed folds, and a preview doesn't" with scenarios {
+test "show repeats the maps and ends with the allowed folds, and a preview doesn't" with scenarios {
   with_program(() => {
+    expect transcript("show").count("FOLDED") == 2
+
     said = answers("show, try fold left 4, fold left 4, show")
     expect said[1].ends_with("\nX can fold left 4, right 4, top 1, top 4, bottom 1, bottom 4.\n")
     expect not said[2].contains(" can")
@@ -134,37 +138,37 @@ test "all through a game, show brings back all that began the turn" (town: u64) 
   })
 }
 
-test "show, help and quit" with scenarios {
-  with_program(() => {
-    expect transcript("show").count("FOLDED") == 2
-    expect transcript("help").contains("Nobody can be cut off.")
-    expect transcript("quit, c4").ends_with("X to move:\nThe game is unfinished.\n")
-  })
-}
-
-test "help names no number of folds" with scenarios {
-  with_program(() => expect last_answer("help").contains("\nor spend one of your folds.\n"))
-}
-
-test "help's rules end with who wins, and what ~ means" with scenarios {
-  last_rules = """
+test "help gives the rules, the commands and the key" with scenarios {
+  help = """
+    Link your three landmarks before your rival does. On your turn, draw one street
+    or spend one of your folds.
+    - Your streets connect when they share an edge on the flat map, even under a
+      flap, and when one lies directly on the other.
+    - A fold turns over up to half of the sheet. What it covers is buried for good.
+      The paper is thin, so you can still draw on the flap, by its squares' names.
     - Nobody can be cut off. A street that would do that is shared by both players,
       and a fold that would do it is refused, even one that would win.
     - A move that links both players wins for whoever made it. A move that links
       only your rival loses.
     - In a join or a route, ~ is a step through a fold, as in a4~h4.
-    """
-  with_program(() => expect last_answer("help").contains("squares' names.\n{last_rules}\n\nc4 "))
-}
 
-test "help lists moves, look and back after undo" with scenarios {
-  listed = """
+    c4            draw a street on c4
+    fold left 2   fold 2 columns over from the left (or right, top, bottom)
+    try MOVE      see what a street or a fold would do, without making it
+    hint          ask the computer for a move
     undo          take back your last move, and the computer's reply
     moves         list the moves so far
     look N        see the game as it stood after move N
     back N        take back every move after move N
+    layers        print every layer of the folded sheet
+    show          print the map again
+    quit          stop
+
+    [X] landmark   x street   + shared street   · open   ░ buried   ┊ ┈ crease
+    ━ a link of X's   ═ a link of O's   ─ a link that both can use
+    x/o on the folded sheet is a pile: x lies on o, and its square is named below.
     """
-  with_program(() => expect last_answer("help").contains("\n{listed}\nlayers "))
+  with_program(() => expect last_answer("help") == "{help}\n")
 }
 
 test "the layers can be printed" with scenarios {

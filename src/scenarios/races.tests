@@ -1,9 +1,7 @@
 // A kept game whose file is changed by another run or another program.
 import random
 import sim
-import server/scenarios {
-  HostProcess, becomes_true, read_file, read_file_bytes, remove_file, start_command, write_file,
-}
+import server/scenarios { HostProcess, read_file, read_file_bytes, remove_file, write_file }
 import /src/command { move_text }
 import /src/game { all_moves }
 import /src/helpers { file_of }
@@ -112,22 +110,20 @@ test "of two runs that save at the same instant, one keeps its move and the othe
     if operation == file_operations { expect raced is none }
     if raced is none { _ = reply(second, "c1") }
 
-    (told, drawn) = if first.exit_code() is none { (second, "b1") } else { (first, "c1") }
+    (keeper, told, drawn) = if first.exit_code() is none {
+      (first, second, "b1")
+    } else {
+      (second, first, "c1")
+    }
+
     expect read_file("g") == "{two_moves}draw {drawn}\n"
     expect told.exit_code() == 2 and told.stderr() == changed_error
     expect not told.stdout().contains(" draws ")
-    expect "{first.stdout()}{second.stdout()}".contains("X draws {drawn}.")
-  })
-}
+    expect keeper.stdout().contains("X draws {drawn}.")
 
-test "two runs on one file leave one whole game" with scenarios {
-  with_program(() => {
-    write_file("g", two_moves)
-    (first, second) = (start_command("--game g"), start_command("--game g"))
-    expect becomes_true(1m, () => [first, second].all(run => run.stdout().ends_with("to move:\n")))
-    for (run, typed) in [(first, "b1\nb2\nquit\n"), (second, "c1\nquit\n")] { run.type_text(typed) }
-    left = (first.wait_for_exit(1m), second.wait_for_exit(1m), read_file("g"))
-    expect left == (0, 2, "{two_moves}draw b1\ndraw b2\n") or left == (2, 0, "{two_moves}draw c1\n")
+    // The run that kept its move can go on saving.
+    keeper.type_text("b2\nquit\n")
+    expect keeper.wait_for_exit(1m) == 0 and read_file("g") == "{two_moves}draw {drawn}\ndraw b2\n"
   })
 }
 
