@@ -58,6 +58,14 @@ test "any other --folds is a wrong option, and makes no file" with scenarios {
   })
 }
 
+test "a wrong --folds is told what the option takes" with scenarios {
+  with_program(() => {
+    result = run_typing("quit", "--town 1 --folds 4,12")
+    expect result.exit_code == 2 and result.stdout == ""
+    expect result.stderr.contains("must be one digit, or two with a comma between them")
+  })
+}
+
 test "a file's own numbers of folds are played by, and kept" with scenarios {
   with_program(() => {
     write_file("g", file_of("town 1, X human, O human, folds 1, fold left 4"))
@@ -127,6 +135,44 @@ test "--folds can leave a player with none, but can't go below what they've spen
     expect_refused(file, "That game is in town 23, not town 2.", "--folds 0 --town 2")
     expect folds_shown(kept("e6", "--folds 2,1")) == "0,0 0,0"
     expect folds_shown(kept("undo, undo, undo, undo")) == "0,0 0,0 1,0 1,1 2,1"
+  })
+}
+
+test "a game that's left with no folds keeps its layers, and its file's byte-order mark"
+    with scenarios {
+  file = file_of("\u{feff}town 23, X human, O human, fold right 4, fold top 1, fold bottom 1")
+  layers = """
+    Layer 1, on the table
+        a   b   c   d
+    2  a2░ b2░ c2░ d2░
+    3  a3X b3░ c3░ d3░
+    4  a4░ b4░ c4░ d4░
+    5  a5░ b5░ c5░ d5░
+    6  a6O b6░ c6░ d6X
+    7  a7░ b7░ c7░ d7░
+    Layer 2
+        a   b   c   d
+    2  h2░ g2░ f2░ e2░
+    3  h3X g3· f3· e3O
+    4  h4· g4· f4· e4·
+    5  h5· g5· f5· e5·
+    6  h6O g6· f6· e6·
+    7  h7░ g7░ f7░ e7░
+    Layer 3
+        a   b   c   d
+    2  h1░ g1░ f1░ e1░
+    7  h8░ g8░ f8░ e8░
+    Layer 4
+        a   b   c   d
+    2  a1░ b1░ c1░ d1░
+    7  a8░ b8░ c8░ d8░
+    """
+  with_program(() => {
+    write_file("g", file)
+    said = kept("fold top 1, layers, quit", "--folds 2,1").split_text("O to move:\n").list()
+    expect folds_shown(said[0]) == "0,0" and said[0].ends_with("\nO can't fold now.\n")
+    expect said[1] == "You have no folds left.\n" and said[2] == "{layers}\n"
+    expect read_file("g") == file
   })
 }
 

@@ -50,6 +50,16 @@ test "when the computer moved first, undo leaves its opening move" with scenario
   })
 }
 
+test "undo leaves the computer's opening move in the list, before a reply or after" with scenarios {
+  with_program(() => {
+    printed = transcript("undo, b7, undo, undo, moves, quit", "-x easy -o human")
+    said = printed.split_text("O to move:\n").list()
+    expect said[1] == "There's no move to take back.\n" and said[4] == said[1]
+    expect said[2].contains("\nX draws f5.\n") and said[0].ends_with("\nX draws c4.\n{said[3]}")
+    expect said[5] == "1. X draws c4. Needs: X 9, O 11.\n"
+  })
+}
+
 test "a person who loses to the computer can undo their last move" with scenarios {
   options = each("-o easy", "-x easy -o human")
   with_program(() => {

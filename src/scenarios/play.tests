@@ -16,6 +16,19 @@ const too_wide = "A flap can't be more than half of the folded sheet.\n"
 type Wide = Int where it > 4
 type Digit = Int where 0 <= it <= 9
 
+test "a game begins with its town's number, what to type and the key" with scenarios {
+  welcome = """
+    STREETS ACROSS THE FOLD, town 1
+    Link your three landmarks first. Type a square such as c4 to draw a street, a
+    fold such as "fold left 2", or "help" for the rules.
+
+    [X] landmark   x street   + shared street   · open   ░ buried   ┊ ┈ crease
+    ━ a link of X's   ═ a link of O's   ─ a link that both can use
+    x/o on the folded sheet is a pile: x lies on o, and its square is named below.
+    """
+  with_program(() => expect transcript("quit").starts_with("{welcome}\n\n   FLAT"))
+}
+
 test "a wrong option is refused" with scenarios {
   with_program(() => expect run_command("--town -1").exit_code == 2)
 }
@@ -168,11 +181,39 @@ test "help gives the rules, the commands and the key" with scenarios {
     ━ a link of X's   ═ a link of O's   ─ a link that both can use
     x/o on the folded sheet is a pile: x lies on o, and its square is named below.
     """
-  with_program(() => expect last_answer("help") == "{help}\n")
+  with_program(() => expect last_answer(each("help", "?")) == "{help}\n")
 }
 
-test "the layers can be printed" with scenarios {
-  with_program(() => expect transcript("fold left 4, layers").contains("\n4  d4· c4· b4· a4X\n"))
+test "the layers can be printed, and refused moves and previews leave them as they were"
+    with scenarios {
+  layers = """
+    Layer 1, on the table
+        e   f   g   h
+    1  e1░ f1░ g1░ h1░
+    2  e2░ f2░ g2░ h2X
+    3  e3░ f3░ g3░ h3░
+    4  e4░ f4░ g4░ h4░
+    5  e5░ f5░ g5░ h5O
+    6  e6░ f6░ g6░ h6░
+    7  e7░ f7X g7░ h7░
+    8  e8░ f8░ g8░ h8░
+    Layer 2
+        e   f   g   h
+    1  d1· c1· b1· a1·
+    2  d2· c2O b2· a2·
+    3  d3· c3· b3· a3·
+    4  d4· c4· b4· a4X
+    5  d5· c5· b5· a5·
+    6  d6· c6· b6· a6·
+    7  d7· c7· b7· a7O
+    8  d8· c8· b8· a8·
+    """
+  cut_off = "That fold would leave X no way to link their landmarks.\n"
+  with_program(() => {
+    said = answers("a4, fold left 4, e1, fold left 3, try fold top 4, fold top 4, layers, quit")
+    expect said[5] == cut_off and said[6] == cut_off
+    expect said[7] == "{layers}\n" and last_answer("fold left 4, layers") == said[7]
+  })
 }
 
 test "a hint names a winning move, and doesn't make it" with scenarios {

@@ -8,9 +8,12 @@ import server/scenarios {
 }
 import /src/helpers { file_of }
 import /src/main {
-  expect_refused, finished_file, folds_shown, game_over, kept, last_screen, left_open, position,
-  random_moves, reply, run_typing, transcript, two_moves, with_program, won_by_x,
+  expect_refused, finished_file, folds_shown, game_over, kept, last_answer, last_screen, left_open,
+  position, random_moves, reply, run_typing, transcript, two_moves, with_program, won_by_x,
 }
+
+// In this handwritten file, X can win with the next move.
+const almost_won = "town 1, X human, O human, h3, b7, h4, c7, g4, c6, f4, c5, f5, c4, f6, d6"
 
 test "a new game is saved at once, and plays as it would without a file" with scenarios {
   with_program(() => {
@@ -60,6 +63,42 @@ test "the computer's saved moves stand, and it moves if it's its turn" with scen
     expect printed.count("\nO draws g5.\n") == 2
       and printed.contains("Took back 1 move: draw g5.\n")
     expect read_file("g") == file_of("town 1, X human, O medium, draw h3, draw g5")
+  })
+}
+
+test "a game that's carried on has its hint, its help and all its moves" with scenarios {
+  listed = """
+    1. X draws h3. Needs: X 9, O 10.
+    2. O draws b7. Needs: X 9, O 9.
+    3. X draws h4. Needs: X 8, O 9.
+    4. O draws c7. Needs: X 8, O 8.
+    5. X draws g4. Needs: X 7, O 8.
+    6. O draws c6. Needs: X 7, O 7.
+    7. X draws f4. Needs: X 6, O 7.
+    8. O draws c5. Needs: X 6, O 6.
+    9. X draws f5. Needs: X 5, O 7.
+    10. O draws c4. Needs: X 7, O 6.
+    11. X draws f6. Needs: X 6, O 9.
+    12. O draws d6. Needs: X 6, O 9.
+    """
+  with_program(() => {
+    write_file("g", file_of(almost_won))
+    said = kept("hint, ?, moves, quit").split_text("X to move:\n").list()
+    expect said[0].contains("\nCarrying on after move 12.\n") and said[1] == "Hint: fold left 4\n"
+    expect said[2] == last_answer("help") and said[3] == "{listed}\n"
+    expect read_file("g") == file_of(almost_won)
+  })
+}
+
+test "two computers can take over a game, and finish it without reading a line" with scenarios {
+  drawn = "draw h3, draw b7, draw h4, draw c7, draw g4, draw c6, draw f4, draw c5, draw f5, "
+    + "draw c4, draw f6, draw d6"
+  with_program(() => {
+    write_file("g", file_of(almost_won))
+    printed = kept("back 0", "-x easy -o hard")
+    expect printed.contains(" has 3 folds.\nX folds 4 columns over from the left.\n")
+    expect printed.ends_with("\nX wins: [h2]-h3-h4~[a4]~h4-g4-f4-f5-f6-[f7]\n")
+    expect read_file("g") == file_of("town 1, X easy, O hard, {drawn}, fold left 4")
   })
 }
 
