@@ -37,9 +37,12 @@ fn parse_move_number(word: Str) -> Size? { word.bytes.parse_size_clamped() }
 pub fn move_text(move: Move) -> Text {
   match move {
     :draw(square) => "draw {square_name(square)}"
-    :fold(fold) => "fold {fold.edge.name} {fold.width}"
+    :fold(fold) => "fold {fold_text(fold)}"
   }
 }
+
+// What's typed after the word "fold", such as "left 2".
+pub fn fold_text(fold: Fold) -> Text { "{fold.edge.name} {fold.width}" }
 
 pub type Command =
   | play(Move)

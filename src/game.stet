@@ -140,6 +140,15 @@ pub fn Game.after(self, move: Move) -> Game fails Refusal {
   }
 }
 
+// The folds that the player whose turn it is could make.
+pub fn Game.allowed_folds(self) -> List<Fold> {
+  all_moves.filter_map(move => {
+    :fold(fold) = move else return none
+    _ = @after(move) catch _ { return none }
+    fold
+  })
+}
+
 // So long as its maker has a fold for it, a move does the same whatever the counts of folds are.
 pub proof fn counts_change_no_move(a: Game, b: Game, move: Move) {
   require a.board == b.board and a.turn == b.turn

@@ -1,6 +1,6 @@
 import random
 import ./allowance { three_each }
-import ./helpers { inland_town, move, played, random_game, square }
+import ./helpers { fold, inland_town, move, played, random_game, square }
 import ./grid { all_squares, steps_between }
 import ./messages
 import ./view
@@ -63,6 +63,13 @@ test "a fold that would bury a player's last way is refused" {
   expect played("e2").after(move("fold left 1")) fails :cuts_off(:x)
   expect played("b1").after(move("fold left 1")) fails :cuts_off(:o)
   expect played("b1, b8").after(move("fold left 1")) succeeds
+}
+
+test "the allowed folds cut nobody off, and a player with none left has none" {
+  expect played("e2").allowed_folds().has(fold(:left, 4))
+  expect not played("e2").allowed_folds().has(fold(:left, 1))
+  expect played("b1, b8").allowed_folds().has(fold(:left, 1))
+  expect played("b1, b8", allowance: Allowance { x: 0, o: 3 }).allowed_folds().is_empty()
 }
 
 test "a street on a square that the rival can't do without is shared" {

@@ -1,7 +1,7 @@
 // What the program says to the players.
 import ./board { Board }
-import ./command { move_text }
-import ./game { Game, Move, Refusal, Victory, all_moves }
+import ./command { fold_text, move_text }
+import ./game { Game, Move, Refusal, Victory }
 import ./grid { square_name }
 import ./history { History, Overspent }
 import ./route { is_route }
@@ -68,13 +68,9 @@ pub fn prompt(game: Game) -> Text { "{game.turn.title} to move:" }
 
 // It's hard to see which folds would cut a player off, so this lists the ones that wouldn't.
 pub fn allowed_folds(game: Game) -> Text {
-  folds = all_moves.filter(move => {
-    _ = game.after(move) catch _ { return false }
-    move is :fold(_)
-  })
-
+  folds = game.allowed_folds()
   if folds.is_empty() { return "{game.turn.title} can't fold now." }
-  "{game.turn.title} can fold {folds.map(fold => "{move_text(fold).trim_prefix("fold ")}").join(", ")}."
+  "{game.turn.title} can fold {folds.map(fold => fold_text(fold)).join(", ")}."
 }
 
 // Tells of the move that led to this game.
