@@ -6,7 +6,7 @@ import ./allowance { Allowance, three_each }
 import ./game_file { GameFile, UnfitFile }
 import ./history { History }
 import ./messages
-import ./saved_game { SavedGame }
+import ./game_record { GameRecord }
 import ./seat { Seat }
 import ./session { Session }
 
@@ -110,9 +110,9 @@ fn begin(options: Options) -> Session {
 
 // Returns none if there's no such file. The file has to be a legal game by its own numbers of
 // folds, before `folds` replaces them.
-fn load(file: GameFile, wanted_town: u64?, folds: Allowance?) -> SavedGame? {
+fn load(file: GameFile, wanted_town: u64?, folds: Allowance?) -> GameRecord? {
   bytes = try file.known.bytes
-  saved = SavedGame.parse(bytes.utf8_lossy()) catch bad {
+  saved = GameRecord.parse(bytes.utf8_lossy()) catch bad {
     fail UnfitFile { file: file.name, reason: messages.bad_line(bad) }
   }
 
@@ -126,5 +126,5 @@ fn load(file: GameFile, wanted_town: u64?, folds: Allowance?) -> SavedGame? {
     fail UnfitFile { file: file.name, reason: messages.overspent(overspent) }
   }
 
-  SavedGame { ..saved, history }
+  GameRecord { ..saved, history }
 }

@@ -5,7 +5,7 @@ import ./game { Game, Move, Refusal, Victory }
 import ./grid { square_name }
 import ./history { History, Overspent }
 import ./route { is_route }
-import ./saved_game { BadLine }
+import ./game_record { BadLine }
 import ./town { Player }
 import ./view
 

@@ -10,7 +10,7 @@ import ./game_file { GameFile }
 import ./history { History }
 import ./messages
 import ./route { is_route }
-import ./saved_game { SavedGame }
+import ./game_record { GameRecord }
 import ./seat { Seat }
 import ./town { Player }
 import ./view
@@ -188,11 +188,11 @@ pub fn Session.save(edit self) {
   claim if succeeds { remembers_last_save(@file, old @file) }
   claim if succeeds and @file is not none {
     last Snapshot.replace_if_unchanged(_, _, bytes) returned _
-      and bytes == SavedGame { history: @history, x: @x, o: @o }.text().bytes
+      and bytes == GameRecord { history: @history, x: @x, o: @o }.text().bytes
   }
 
   if edit @file is some(file) {
-    file.save(SavedGame { history: @history, x: @x, o: @o }.text())
+    file.save(GameRecord { history: @history, x: @x, o: @o }.text())
   }
 }
 

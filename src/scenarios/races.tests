@@ -6,7 +6,7 @@ import /src/command { move_text }
 import /src/game { all_moves }
 import /src/helpers { file_of }
 import /src/main { finished_file, kept, left_open, reply, run_typing, two_moves, with_program }
-import /src/saved_game { SavedGame }
+import /src/game_record { GameRecord }
 
 const changed_error =
   "streets: g: Something else has changed this file, so it wasn't overwritten.\n"
@@ -55,7 +55,7 @@ fn meddle(edit rng: random.Rng, earlier: [List<u8>]) {
 }
 
 fn opens(text: Str) -> Bool {
-  _ = SavedGame.parse(text) catch _ { return false }
+  _ = GameRecord.parse(text) catch _ { return false }
   true
 }
 

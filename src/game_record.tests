@@ -4,8 +4,8 @@ import ./game { all_moves }
 
 const example = "town 1\nX human\nO medium\ndraw h3\nfold left 4\n"
 
-fn example_game() -> SavedGame {
-  SavedGame { history: history_of("h3, fold left 4"), x: :human, o: :medium }
+fn example_game() -> GameRecord {
+  GameRecord { history: history_of("h3, fold left 4"), x: :human, o: :medium }
 }
 
 test "a game is written in the exact form" { expect example_game().text() == example }
@@ -16,13 +16,13 @@ test "capitals, spaces, blank lines, Windows line ends and a move's form make no
     "\n \t\nTOWN   1 \n\nx Human\n  o MEDIUM\nH3\n\n Fold  LEFT +04",
     "\u{feff}town 01\r\nX human\r\nO medium\r\n\r\nh3\r\nfold left 4\r\n\r\n",
   )
-  expect SavedGame.parse(text) == example_game()
+  expect GameRecord.parse(text) == example_game()
 }
 
 const uneven = "town 1\nX human\nO medium\nfolds 4,1\ndraw h3\nfold left 4\n"
 
-fn example_with(allowance: Allowance) -> SavedGame {
-  SavedGame { ..example_game(), history: history_of("h3, fold left 4", 1, allowance) }
+fn example_with(allowance: Allowance) -> GameRecord {
+  GameRecord { ..example_game(), history: history_of("h3, fold left 4", 1, allowance) }
 }
 
 test "both numbers of folds are written after O, unless both are 3" {
@@ -32,15 +32,15 @@ test "both numbers of folds are written after O, unless both are 3" {
 }
 
 test "a handwritten line of folds may have one number, and may say 3" {
-  expect SavedGame.parse(uneven) == example_with(Allowance { x: 4, o: 1 })
-  expect SavedGame.parse(uneven.replace("folds 4,1", "\r\n FOLDS  2 \r"))
+  expect GameRecord.parse(uneven) == example_with(Allowance { x: 4, o: 1 })
+  expect GameRecord.parse(uneven.replace("folds 4,1", "\r\n FOLDS  2 \r"))
     == example_with(Allowance { x: 2, o: 2 })
-  expect SavedGame.parse(uneven.replace("4,1", each("3", "3,3"))) == example_game()
+  expect GameRecord.parse(uneven.replace("4,1", each("3", "3,3"))) == example_game()
 }
 
 test "a line of folds in another form is a bad line" {
   rest = each("", " 10", " 04", " -1", " 4,", " 4 1", " 4, 1", " 4,1,2", " 4,1 h3", "4,1")
-  expect SavedGame.parse(uneven.replace(" 4,1", rest)) fails BadLine {
+  expect GameRecord.parse(uneven.replace(" 4,1", rest)) fails BadLine {
     number: 4,
     problem: :not_a_move,
   }
@@ -48,7 +48,7 @@ test "a line of folds in another form is a bad line" {
 
 // Where and why a file of these lines is refused.
 fn first_bad_line(lines: Str) -> (Int, Problem)? {
-  _ = SavedGame.parse(as_lines(lines)) catch bad { return (bad.number, bad.problem) }
+  _ = GameRecord.parse(as_lines(lines)) catch bad { return (bad.number, bad.problem) }
   none
 }
 
@@ -96,11 +96,11 @@ test "a game reads back as it was, after every move" (
   o: Seat,
   folds: Allowance,
 ) {
-  var saved = SavedGame { history: History.new(town, folds), x, o }
-  expect SavedGame.parse(saved.text()) == saved
+  var record = GameRecord { history: History.new(town, folds), x, o }
+  expect GameRecord.parse(record.text()) == record
   for move in random_game(town, folds).moves {
-    saved.history.play(move)
-    expect SavedGame.parse(saved.text()) == saved
+    record.history.play(move)
+    expect GameRecord.parse(record.text()) == record
   }
 }
 
@@ -116,7 +116,7 @@ test "a file of random moves is refused just where the rules stop it" (town: u64
     lines.add(", {move_text(move)}")
   }
 
-  expect SavedGame.parse(as_lines(lines)).history == history
+  expect GameRecord.parse(as_lines(lines)).history == history
   late = move_text(all_moves[rng.below(all_moves.size)])
   expect first_bad_line("{lines}, {late}") == (4 + history.moves.size, :after_win)
 }
@@ -125,10 +125,10 @@ test "a damaged file is refused at the damage or later, or is a game" (position:
   var bytes = copy each(example, uneven).bytes
   at = Int(position) % bytes.size
   if byte is some(other) { bytes[at] = other } else { bytes.truncate(at) }
-  saved = SavedGame.parse(bytes.utf8_lossy()) catch bad {
+  record = GameRecord.parse(bytes.utf8_lossy()) catch bad {
     expect bad.number > bytes[..at].count(each => each == '\n')
     return
   }
 
-  expect SavedGame.parse(saved.text()) == saved
+  expect GameRecord.parse(record.text()) == record
 }

@@ -1,5 +1,5 @@
-// The text of a game's file: the town, the players, their folds and then the moves, with a line for
-// each.
+// All that there is to keep of a game, and its text in a file: the town, the players, their folds
+// and then the moves, with a line for each.
 import ./allowance { Allowance, parse_allowance, three_each }
 import ./command { move_text, parse_command }
 import ./game { Refusal }
@@ -7,12 +7,12 @@ import ./history { History }
 import ./seat { Seat }
 import ./town { Player }
 
-pub data SavedGame { history: History, x: Seat, o: Seat }
+pub data GameRecord { history: History, x: Seat, o: Seat }
 
 pub type Problem = no_town | no_seat(Player) | not_a_move | refused(Refusal) | after_win
 pub data BadLine { number: Int, problem: Problem }
 
-pub fn SavedGame.text(self) -> Text {
+pub fn GameRecord.text(self) -> Text {
   var text = "town {@history.town_number}\nX {@x.name}\nO {@o.name}\n"
   if @history.allowance != three_each { text.add("folds {@history.allowance}\n") }
   for move in @history.moves { text.add("{move_text(move)}\n") }
@@ -20,7 +20,7 @@ pub fn SavedGame.text(self) -> Text {
 }
 
 // The moves are played again by the rules, so a file can't set up a position of its own.
-pub fn SavedGame.parse(text: Str) -> SavedGame fails BadLine {
+pub fn GameRecord.parse(text: Str) -> GameRecord fails BadLine {
   // Some editors on Windows begin a file with a byte-order mark.
   var lines = Lines { rest: text.trim_prefix("\u{feff}") }
   town_number = lines.value_of("town")?.to_u64() else fail lines.bad(:no_town)
@@ -35,7 +35,7 @@ pub fn SavedGame.parse(text: Str) -> SavedGame fails BadLine {
     history.play(move) catch reason { fail lines.bad(:refused(reason)) }
   }
 
-  SavedGame { history, x, o }
+  GameRecord { history, x, o }
 }
 
 // `number` is that of the line that was last asked for, even if the text ended before it.
