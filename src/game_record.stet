@@ -2,7 +2,7 @@
 // and then the moves, with a line for each.
 import ./allowance { Allowance, parse_allowance, three_each }
 import ./command { move_text, parse_command }
-import ./game { Refusal }
+import ./game { Game, Refusal }
 import ./history { History }
 import ./seat { Seat }
 import ./town { Player }
@@ -11,6 +11,17 @@ pub data GameRecord { history: History, x: Seat, o: Seat }
 
 pub type Problem = no_town | no_seat(Player) | not_a_move | refused(Refusal) | after_win
 pub data BadLine { number: Int, problem: Problem }
+
+pub fn GameRecord.game(self) -> read Game { @history.game() }
+
+pub fn GameRecord.seat(self, player: Player) -> Seat {
+  if player is :x { @x } else { @o }
+}
+
+// The sides that people play.
+pub fn GameRecord.people(self) -> List<Player> {
+  Player.all.filter(player => @seat(player) is :human)
+}
 
 pub fn GameRecord.text(self) -> Text {
   var text = "town {@history.town_number}\nX {@x.name}\nO {@o.name}\n"

@@ -64,7 +64,7 @@ fn main() -> u8 {
   // The game is played with the numbers that --folds gives, whether it's new or saved.
   claim before Session.run(session) {
     last cli.read<Options>(_, _, _, _, _) returned given
-      and (given.folds is none or given.folds == session.history.allowance)
+      and (given.folds is none or given.folds == session.record.history.allowance)
   }
 
   // A file that's refused is left as it was.
@@ -90,22 +90,31 @@ fn main() -> u8 {
 // Nothing is printed until the file has been read, or the new game saved.
 fn begin(options: Options) -> Session {
   file = options.game.map(name => GameFile.read(name))
-  if file is some(found) and load(found, options.town, options.folds) is some(saved) {
-    Console.print(messages.welcome(saved.history.town_number))
-    Console.print("Carrying on after move {saved.history.moves.size}.")
-    return Session.new(saved.history, options.x else saved.x, options.o else saved.o, file)
+  saved = if file is some(found) { load(found, options.town, options.folds) } else { none }
+
+  var record = saved else new_record(options)
+  record.x = options.x else record.x
+  record.o = options.o else record.o
+
+  var session = Session.new(record, file)
+  if saved is none { session.save() }
+
+  history = session.record.history
+  Console.print(messages.welcome(history.town_number))
+  if saved is not none {
+    Console.print("Carrying on after move {history.moves.size}.")
   }
 
-  town_number = options.town else u64(Random.below(random_towns))
-  var session = Session.new(
-    History.new(town_number, options.folds else three_each),
-    options.x else :human,
-    options.o else :medium,
-    file,
-  )
-  session.save()
-  Console.print(messages.welcome(town_number))
   session
+}
+
+fn new_record(options: Options) -> GameRecord {
+  town_number = options.town else u64(Random.below(random_towns))
+  GameRecord {
+    history: History.new(town_number, options.folds else three_each),
+    x: :human,
+    o: :medium,
+  }
 }
 
 // Returns none if there's no such file. The file has to be a legal game by its own numbers of

@@ -11,32 +11,23 @@ import ./history { History }
 import ./messages
 import ./route { is_route }
 import ./game_record { GameRecord }
-import ./seat { Seat }
-import ./town { Player }
 import ./view
 
 const hint_depth = 4
 
-pub type Session { pub readonly history: History, x: Seat, o: Seat, pub readonly file: GameFile? }
+pub type Session { pub readonly record: GameRecord, pub readonly file: GameFile? }
 
 type Outcome = changed | stopped
 
-pub fn Session.new(take history: History, x: Seat, o: Seat, take file: GameFile?) -> Session {
-  Session { history, x, o, file }
+pub fn Session.new(take record: GameRecord, take file: GameFile?) -> Session {
+  Session { record, file }
 }
 
-fn Session.game(self) -> read Game { @history.game() }
-
-fn Session.seat(self, player: Player) -> Seat {
-  if player is :x { @x } else { @o }
-}
-
-// The sides that people play.
-fn Session.people(self) -> List<Player> { Player.all.filter(player => @seat(player) is :human) }
+fn Session.game(self) -> read Game { @record.game() }
 
 // The town's number also seeds the computer, so the same moves always get the same replies.
 fn Session.best_move(self, depth: computer.Depth) -> Move {
-  computer.choose_move(@game(), depth, @history.town_number)
+  computer.choose_move(@game(), depth, @record.history.town_number)
 }
 
 // What's known of the file is what was last written to it, or else is as it was before.
@@ -57,12 +48,12 @@ pub fn Session.run(edit self) {
 
     if @game().victory() is some(victory) {
       announce(@game().board, victory)
-      if @people().is_empty() or @ask_for_move(edit input) is :stopped { return }
+      if @record.people().is_empty() or @ask_for_move(edit input) is :stopped { return }
       continue
     }
 
     show(@game())
-    if @seat(@game().turn).depth is some(depth) {
+    if @record.seat(@game().turn).depth is some(depth) {
       _ = Stdout.flush()  // The map should be seen while the computer thinks.
       @play(@best_move(depth)) catch Refusal(_) { panic("the computer only chooses allowed moves") }
     } else if @ask_for_move(edit input) is :stopped {
@@ -88,9 +79,9 @@ fn Session.ask_for_move(edit self, edit input: io.Reader) -> Outcome {
   claim if succeeds and result is :changed {
     last parse_command returned some(:undo | :play(_))
       or (last parse_command returned some(:back(number))
-        and @history.moves == (old @history.moves)[..number]
+        and @record.history.moves == (old @record.history.moves)[..number]
         and last Console.print(line) returned _
-        and line == messages.took_back((old @history.moves)[number..]))
+        and line == messages.took_back((old @record.history.moves)[number..]))
   }
 
   claim if succeeds and result is :stopped {
@@ -128,7 +119,7 @@ fn Session.ask_for_move(edit self, edit input: io.Reader) -> Outcome {
         return :changed
       }
       :undo => {
-        number = @history.before_last_move_of(@people()) else {
+        number = @record.history.before_last_move_of(@record.people()) else {
           Console.print(messages.nothing_to_take_back)
           continue
         }
@@ -136,18 +127,19 @@ fn Session.ask_for_move(edit self, edit input: io.Reader) -> Outcome {
         @back_to(number)
         return :changed
       }
-      :back(number) if number > @history.moves.size => Console.print(messages.no_such_move)
-      :back(number) if number == @history.moves.size => Console.print(messages.nothing_to_take_back)
+      :back(number) if number > @record.history.moves.size => Console.print(messages.no_such_move)
+      :back(number) if number == @record.history.moves.size =>
+        Console.print(messages.nothing_to_take_back)
       :back(number) => {
-        report = messages.took_back(@history.moves[number..])
+        report = messages.took_back(@record.history.moves[number..])
         @back_to(number)
         Console.print(report)
         return :changed
       }
       :hint => Console.print("Hint: {move_text(@best_move(hint_depth))}")
       :preview(move) => preview(@game(), move)
-      :moves => Console.print(messages.moves(@history))
-      :look(number) => look(@history, number)
+      :moves => Console.print(messages.moves(@record.history))
+      :look(number) => look(@record.history, number)
       :layers => Console.print(view.layers(@game().board))
       :show if @game().victory() is some(victory) => announce(@game().board, victory)
       :show => {
@@ -168,32 +160,30 @@ fn Session.play(edit self, move: Move) {
 
   // A move is only told of once it has been saved.
   claim before Console.print(_) {
-    last Session.save(saved) returned _ and saved.history.moves == old @history.moves + [move]
+    last Session.save(saved) returned _
+      and saved.record.history.moves == old @record.history.moves + [move]
   }
 
-  @history.play(move)
+  @record.history.play(move)
   @save()
   Console.print(messages.report(@game(), move))
 }
 
 fn Session.back_to(edit self, number: Size) {
-  claim @history.moves == (old @history.moves)[..number]
+  claim @record.history.moves == (old @record.history.moves)[..number]
   claim if succeeds { remembers_last_save(@file, old @file) }
 
-  @history.back_to(number)
+  @record.history.back_to(number)
   @save()
 }
 
 pub fn Session.save(edit self) {
   claim if succeeds { remembers_last_save(@file, old @file) }
   claim if succeeds and @file is not none {
-    last Snapshot.replace_if_unchanged(_, _, bytes) returned _
-      and bytes == GameRecord { history: @history, x: @x, o: @o }.text().bytes
+    last Snapshot.replace_if_unchanged(_, _, bytes) returned _ and bytes == @record.text().bytes
   }
 
-  if edit @file is some(file) {
-    file.save(GameRecord { history: @history, x: @x, o: @o }.text())
-  }
+  if edit @file is some(file) { file.save(@record.text()) }
 }
 
 fn show(game: Game) {
