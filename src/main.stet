@@ -3,7 +3,7 @@ import file_changes { Snapshot }
 import io
 import system
 import ./allowance { Allowance, three_each }
-import ./game_file { GameFile, UnfitFile }
+import ./game_file { ChangedFile, GameFile, UnfitFile }
 import ./history { History }
 import ./messages
 import ./game_record { GameRecord }
@@ -68,7 +68,7 @@ fn main() -> u8 {
   }
 
   // A file that's refused is left as it was.
-  claim if file_changes.snapshot failed _ or load failed _ {
+  claim if file_changes.snapshot failed _ or GameFile.open failed _ {
     Snapshot.replace_if_unchanged never called
   }
 
@@ -79,8 +79,8 @@ fn main() -> u8 {
   } catch e {
     return match e {
       io.Error(error) => io.report(2, "streets: {error}")
-      UnfitFile(unfit) =>
-        io.report(2, "streets: {unfit.file}: {system.unquoted_line(unfit.reason)}")
+      UnfitFile(unfit) => report_file(unfit.name, messages.unfit_file(unfit.reason))
+      ChangedFile(changed) => report_file(changed.name, messages.changed_file)
     }
   }
 
@@ -89,8 +89,10 @@ fn main() -> u8 {
 
 // Nothing is printed until the file has been read, or the new game saved.
 fn begin(options: Options) -> Session {
-  file = options.game.map(name => GameFile.read(name))
-  saved = if file is some(found) { load(found, options.town, options.folds) } else { none }
+  (file, saved): (GameFile?, GameRecord?) = match options.game {
+    some(name) => GameFile.open(name, options.town, options.folds)
+    none => (none, none)
+  }
 
   var record = saved else new_record(options)
   record.x = options.x else record.x
@@ -117,23 +119,6 @@ fn new_record(options: Options) -> GameRecord {
   }
 }
 
-// Returns none if there's no such file. The file has to be a legal game by its own numbers of
-// folds, before `folds` replaces them.
-fn load(file: GameFile, wanted_town: u64?, folds: Allowance?) -> GameRecord? {
-  bytes = try file.known.bytes
-  saved = GameRecord.parse(bytes.utf8_lossy()) catch bad {
-    fail UnfitFile { file: file.name, reason: messages.bad_line(bad) }
-  }
-
-  town = saved.history.town_number
-  if wanted_town is some(wanted) and wanted != town {
-    fail UnfitFile { file: file.name, reason: "That game is in town {town}, not town {wanted}." }
-  }
-
-  allowance = folds else return saved
-  history = saved.history.with_allowance(allowance) catch overspent {
-    fail UnfitFile { file: file.name, reason: messages.overspent(overspent) }
-  }
-
-  GameRecord { ..saved, history }
+fn report_file(name: cli.File, message: Str) -> u8 {
+  io.report(2, "streets: {name}: {system.unquoted_line(message)}")
 }

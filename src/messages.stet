@@ -2,10 +2,11 @@
 import ./board { Board }
 import ./command { fold_text, move_text }
 import ./game { Game, Move, Refusal, Victory }
-import ./grid { square_name }
-import ./history { History, Overspent }
-import ./route { is_route }
+import ./game_file { Unfitness }
 import ./game_record { BadLine }
+import ./grid { square_name }
+import ./history { History }
+import ./route { is_route }
 import ./town { Player }
 import ./view
 
@@ -143,7 +144,20 @@ pub fn refusal(reason: Refusal) -> Text {
   }
 }
 
-pub fn bad_line(bad: BadLine) -> Text {
+pub const changed_file = "Something else has changed this file, so it wasn't overwritten."
+
+pub fn unfit_file(reason: Unfitness) -> Text {
+  match reason {
+    :bad_line(bad) => bad_line(bad)
+    :other_town(found, wanted) => "That game is in town {found}, not town {wanted}."
+    :overspent(over) => {
+      spent = over.spent.with_noun("fold", "folds")
+      "{over.player.title} has already spent {spent} in that game, and can't be given fewer."
+    }
+  }
+}
+
+fn bad_line(bad: BadLine) -> Text {
   reason: Text = match bad.problem {
     :no_town => `Expected the town, such as "town 1".`
     :no_seat(player) => "Expected {player.title} and then human, easy, medium or hard."
@@ -153,9 +167,4 @@ pub fn bad_line(bad: BadLine) -> Text {
   }
 
   "line {bad.number}: {reason}"
-}
-
-pub fn overspent(problem: Overspent) -> Text {
-  spent = problem.spent.with_noun("fold", "folds")
-  "{problem.player.title} has already spent {spent} in that game, and can't be given fewer."
 }

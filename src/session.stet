@@ -183,7 +183,7 @@ pub fn Session.save(edit self) {
     last Snapshot.replace_if_unchanged(_, _, bytes) returned _ and bytes == @record.text().bytes
   }
 
-  if edit @file is some(file) { file.save(@record.text()) }
+  if edit @file is some(file) { file.save(@record) }
 }
 
 fn show(game: Game) {
