@@ -103,9 +103,7 @@ fn begin(options: Options) -> Session {
 
   history = session.record.history
   Console.print(messages.welcome(history.town_number))
-  if saved is not none {
-    Console.print("Carrying on after move {history.moves.size}.")
-  }
+  if saved is not none { Console.print(messages.carrying_on(history.moves.size)) }
 
   session
 }

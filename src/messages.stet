@@ -1,4 +1,5 @@
-// What the program says to the players.
+// What the program says to the players. Only two things are worded elsewhere: the maps and layers,
+// in view.stet, and the help and errors for options, beside the types that the options are read as.
 import ./board { Board }
 import ./command { fold_text, move_text }
 import ./game { Game, Move, Refusal, Victory }
@@ -19,6 +20,8 @@ pub fn welcome(town_number: u64) -> Text {
     {view.key}
     """
 }
+
+pub fn carrying_on(number: Size) -> Text { "Carrying on after move {number}." }
 
 pub fn help() -> Text {
   """
@@ -55,8 +58,12 @@ pub const no_such_move = "There's no such move."
 pub const nothing_to_take_back = "There's no move to take back."
 pub const game_over_prompt = "The game is over:"
 pub const how_to_play_on = `Type "undo" or "back N" to play on.`
+pub const unfinished = "The game is unfinished."
 
-pub fn standing(game: Game) -> Text {
+// The maps, and the counts beneath them.
+pub fn position(game: Game) -> Text { "\n{view.maps(game.board)}\n{standing(game)}" }
+
+fn standing(game: Game) -> Text {
   Player.all
     .map(player => {
       streets = game.streets_needed(player).with_noun("street", "streets")
@@ -73,6 +80,8 @@ pub fn allowed_folds(game: Game) -> Text {
   if folds.is_empty() { return "{game.turn.title} can't fold now." }
   "{game.turn.title} can fold {folds.map(fold => fold_text(fold)).join(", ")}."
 }
+
+pub fn hint(move: Move) -> Text { "Hint: {move_text(move)}" }
 
 // Tells of the move that led to this game.
 pub fn report(game: Game, move: Move) -> Text {
@@ -107,15 +116,17 @@ pub fn moves(history: History) -> Text {
   lines.join("\n")
 }
 
+pub fn look(game: Game, number: Size) -> Text { "{position(game)}\nThat was after move {number}." }
+
 // Each move is in a form that can be typed again.
 pub fn took_back(taken: [Move]) -> Text {
   listed = taken.map(move => move_text(move)).join(", ")
   "Took back {taken.size.with_noun("move", "moves")}: {listed}."
 }
 
-// Ends a preview, with what the move that led to this game would do.
-pub fn forecast(game: Game, move: Move) -> Text {
-  var lines = List<Text>()
+// Shows this game, and says what the move that led to it would do.
+pub fn preview(game: Game, move: Move) -> Text {
+  var lines: List<Text> = [position(game)]
   if move is :draw(square) and game.board.ink[square] is :shared_street {
     lines.push(
       "{square_name(square)} would be shared, since {game.turn.title} can't do without it."
@@ -127,8 +138,15 @@ pub fn forecast(game: Game, move: Move) -> Text {
   lines.join("\n")
 }
 
+// The last maps, and the winner's route.
+pub fn ending(board: Board, victory: Victory) -> Text {
+  proved require is_route(board, victory.winner, victory.route)
+
+  "\n{view.maps(board)}\n{win(board, victory, "wins")}"
+}
+
 // This is the only place that names a winner, whether of the game or in a preview.
-pub fn win(board: Board, victory: Victory, verb: Str) -> Text {
+fn win(board: Board, victory: Victory, verb: Str) -> Text {
   proved require is_route(board, victory.winner, victory.route)
 
   "{victory.winner.title} {verb}: {view.route_text(board, victory.route)}"

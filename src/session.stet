@@ -2,14 +2,12 @@
 import file_changes { Snapshot }
 import io
 import system { Stdout }
-import ./board { Board }
-import ./command { move_text, parse_command }
+import ./command { parse_command }
 import ./computer
-import ./game { Game, Move, Refusal, Victory }
+import ./game { Game, Move, Refusal }
 import ./game_file { GameFile }
 import ./history { History }
 import ./messages
-import ./route { is_route }
 import ./game_record { GameRecord }
 import ./view
 
@@ -47,17 +45,17 @@ pub fn Session.run(edit self) {
     invariant remembers_last_save(@file, old @file)
 
     if @game().victory() is some(victory) {
-      announce(@game().board, victory)
+      Console.print(messages.ending(@game().board, victory))
       if @record.people().is_empty() or @ask_for_move(edit input) is :stopped { return }
       continue
     }
 
-    show(@game())
+    Console.print(messages.position(@game()))
     if @record.seat(@game().turn).depth is some(depth) {
       _ = Stdout.flush()  // The map should be seen while the computer thinks.
       @play(@best_move(depth)) catch Refusal(_) { panic("the computer only chooses allowed moves") }
     } else if @ask_for_move(edit input) is :stopped {
-      return Console.print("The game is unfinished.")
+      return Console.print(messages.unfinished)
     }
   }
 }
@@ -136,14 +134,15 @@ fn Session.ask_for_move(edit self, edit input: io.Reader) -> Outcome {
         Console.print(report)
         return :changed
       }
-      :hint => Console.print("Hint: {move_text(@best_move(hint_depth))}")
-      :preview(move) => preview(@game(), move)
+      :hint => Console.print(messages.hint(@best_move(hint_depth)))
+      :preview(move) => Console.print(preview(@game(), move))
       :moves => Console.print(messages.moves(@record.history))
-      :look(number) => look(@record.history, number)
+      :look(number) => Console.print(look(@record.history, number))
       :layers => Console.print(view.layers(@game().board))
-      :show if @game().victory() is some(victory) => announce(@game().board, victory)
+      :show if @game().victory() is some(victory) =>
+        Console.print(messages.ending(@game().board, victory))
       :show => {
-        show(@game())
+        Console.print(messages.position(@game()))
         Console.print(messages.allowed_folds(@game()))
       }
       :help => Console.print(messages.help())
@@ -186,25 +185,12 @@ pub fn Session.save(edit self) {
   if edit @file is some(file) { file.save(@record) }
 }
 
-fn show(game: Game) {
-  Console.print("\n{view.maps(game.board)}\n{messages.standing(game)}")
+fn preview(game: Game, move: Move) -> Text {
+  next = game.after(move) catch reason { return messages.refusal(reason) }
+  messages.preview(next, move)
 }
 
-fn preview(game: Game, move: Move) {
-  next = game.after(move) catch reason { return Console.print(messages.refusal(reason)) }
-  show(next)
-  Console.print(messages.forecast(next, move))
-}
-
-fn look(history: History, number: Size) {
-  game = history.games.get(number) else return Console.print(messages.no_such_move)
-  show(game)
-  Console.print("That was after move {number}.")
-}
-
-fn announce(board: Board, victory: Victory) {
-  proved require is_route(board, victory.winner, victory.route)
-
-  Console.print("\n{view.maps(board)}")
-  Console.print(messages.win(board, victory, "wins"))
+fn look(history: History, number: Size) -> Text {
+  game = history.games.get(number) else return messages.no_such_move
+  messages.look(game, number)
 }
