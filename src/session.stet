@@ -3,15 +3,11 @@ import file_changes { Snapshot }
 import io
 import system { Stdout }
 import ./command { parse_command }
-import ./computer
 import ./game { Game, Move, Refusal }
 import ./game_file { GameFile }
-import ./history { History }
-import ./messages
 import ./game_record { GameRecord }
-import ./view
-
-const hint_depth = 4
+import ./messages
+import ./turn { Turn, best_move }
 
 pub type Session { pub readonly record: GameRecord, pub readonly file: GameFile? }
 
@@ -22,11 +18,6 @@ pub fn Session.new(take record: GameRecord, take file: GameFile?) -> Session {
 }
 
 fn Session.game(self) -> read Game { @record.game() }
-
-// The town's number also seeds the computer, so the same moves always get the same replies.
-fn Session.best_move(self, depth: computer.Depth) -> Move {
-  computer.choose_move(@game(), depth, @record.history.town_number)
-}
 
 // What's known of the file is what was last written to it, or else is as it was before.
 spec fn remembers_last_save(file: GameFile?, before: GameFile?) -> Bool {
@@ -44,23 +35,29 @@ pub fn Session.run(edit self) {
   loop {
     invariant remembers_last_save(@file, old @file)
 
-    if @game().victory() is some(victory) {
-      Console.print(messages.ending(@game().board, victory))
-      if @record.people().is_empty() or @ask_for_move(edit input) is :stopped { return }
-      continue
-    }
-
-    Console.print(messages.position(@game()))
-    if @record.seat(@game().turn).depth is some(depth) {
-      _ = Stdout.flush()  // The map should be seen while the computer thinks.
-      @play(@best_move(depth)) catch Refusal(_) { panic("the computer only chooses allowed moves") }
-    } else if @ask_for_move(edit input) is :stopped {
-      return Console.print(messages.unfinished)
+    turn = Turn.of(@record)
+    Console.print(turn.opening)
+    match turn.stage {
+      :computer_to_move(depth) => {
+        _ = Stdout.flush()  // The map should be seen while the computer thinks.
+        move = best_move(@record.history, depth)
+        @play(move) catch Refusal(_) { panic("the computer only chooses allowed moves") }
+      }
+      :person_to_move => if @ask(edit input, turn, messages.prompt(@game())) is :stopped {
+        return Console.print(messages.unfinished)
+      }
+      :won => {
+        if @record.people().is_empty() { return }
+        if @ask(edit input, turn, messages.game_over_prompt) is :stopped { return }
+      }
     }
   }
 }
 
-fn Session.ask_for_move(edit self, edit input: io.Reader) -> Outcome {
+// Prompts for lines and acts on them, until one changes the game or the players stop.
+fn Session.ask(edit self, edit input: io.Reader, turn: Turn, prompt: Str) -> Outcome {
+  proved require (turn.stage is :won) == (@game().victory() is not none)
+
   // Only a move that's allowed, or a taking back, ends the asking and changes the game.
   claim if succeeds and result is :changed {
     last parse_command returned some(:undo | :back(_))
@@ -89,26 +86,17 @@ fn Session.ask_for_move(edit self, edit input: io.Reader) -> Outcome {
   claim if succeeds { remembers_last_save(@file, old @file) }
   claim before Snapshot.replace_if_unchanged(_, _, _) { old @file is not none }
 
-  is_over = @game().victory() is not none
-  if not is_over { Console.print(messages.allowed_folds(@game())) }
   loop {
     // Whenever the player is asked again, as after `try`, `show`, `moves`, `look` or a refusal,
     // nothing has changed or been saved.
     invariant identical(self, old self) and Session.save never called
     invariant Snapshot.replace_if_unchanged never called
 
-    Console.print(if is_over { messages.game_over_prompt } else { messages.prompt(@game()) })
+    Console.print(prompt)
     line = input.read_line() else return :stopped
-    command = parse_command(line.utf8_lossy()) else {
-      Console.print(messages.not_understood)
-      continue
-    }
-
-    match command {
-      :play(_) | :preview(_) | :hint if is_over => Console.print(messages.how_to_play_on)
+    match turn.action(@record, parse_command(line.utf8_lossy())) {
+      :say(text) => Console.print(text)
       :play(move) => {
-        // The game is still the one that `is_over` was asked of.
-        prove identical(@game(), (old self).game()) and @game().victory() is none
         @play(move) catch Refusal(reason) {
           Console.print(messages.refusal(reason))
           continue
@@ -116,37 +104,17 @@ fn Session.ask_for_move(edit self, edit input: io.Reader) -> Outcome {
 
         return :changed
       }
-      :undo => {
-        number = @record.history.before_last_move_of(@record.people()) else {
-          Console.print(messages.nothing_to_take_back)
-          continue
-        }
-
+      :undo_to(number) => {
         @back_to(number)
         return :changed
       }
-      :back(number) if number > @record.history.moves.size => Console.print(messages.no_such_move)
-      :back(number) if number == @record.history.moves.size =>
-        Console.print(messages.nothing_to_take_back)
-      :back(number) => {
+      :back_to(number) => {
         report = messages.took_back(@record.history.moves[number..])
         @back_to(number)
         Console.print(report)
         return :changed
       }
-      :hint => Console.print(messages.hint(@best_move(hint_depth)))
-      :preview(move) => Console.print(preview(@game(), move))
-      :moves => Console.print(messages.moves(@record.history))
-      :look(number) => Console.print(look(@record.history, number))
-      :layers => Console.print(view.layers(@game().board))
-      :show if @game().victory() is some(victory) =>
-        Console.print(messages.ending(@game().board, victory))
-      :show => {
-        Console.print(messages.position(@game()))
-        Console.print(messages.allowed_folds(@game()))
-      }
-      :help => Console.print(messages.help())
-      :quit => return :stopped
+      :stop => return :stopped
     }
   }
 }
@@ -183,14 +151,4 @@ pub fn Session.save(edit self) {
   }
 
   if edit @file is some(file) { file.save(@record) }
-}
-
-fn preview(game: Game, move: Move) -> Text {
-  next = game.after(move) catch reason { return messages.refusal(reason) }
-  messages.preview(next, move)
-}
-
-fn look(history: History, number: Size) -> Text {
-  game = history.games.get(number) else return messages.no_such_move
-  messages.look(game, number)
 }
