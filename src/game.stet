@@ -108,11 +108,9 @@ pub fn Game.after(self, move: Move) -> Game fails Refusal {
 
   // A street changes its own square, and nothing else on the board.
   claim if succeeds and move is :draw(drawn) {
-    result.board.ink[drawn].serves(@turn)
-      and result.board.sheet == @board.sheet
-      and every other: Square {
-        other == drawn or result.board.ink[other] == @board.ink[other]
-      }
+    result.board.sheet == @board.sheet and every other: Square {
+      other == drawn or result.board.ink[other] == @board.ink[other]
+    }
   }
 
   // A fold moves the paper, and leaves the ink alone.

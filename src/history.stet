@@ -16,8 +16,10 @@ pub type History {
   // Every position comes from the town's start by moves that the rules allow, and none follows a
   // win.
   claim @games[0] == Game.new(Town.numbered(@town_number), @allowance)
-  claim @games[0].board == Board.new(Town.numbered(@town_number))
   claim every at in 0..@moves.size { is_legal_step(@games[at], @moves[at], @games[at + 1]) }
+  // `Game.new` may panic, and a claim that calls it says nothing unless it returns. This one holds
+  // regardless, and shows that two games in one town start on one board, whatever their allowances.
+  claim @games[0].board == Board.new(Town.numbered(@town_number))
   // X makes the first move, and in every position a player has what they were given, less the folds
   // of theirs that came before it. So nobody has folded more often than they're allowed.
   claim every at in 0..=@moves.size { @games[at].turn == mover_of(at) }
