@@ -1,6 +1,6 @@
 import random
-import ./helpers { corner_board, fold, scribbled_board }
 import ./grid { all_squares, share_an_edge }
+import ./helpers { corner_board, fold, scribbled_board }
 import ./route { find_route }
 
 fn needed(board: Board, player: Player) -> Size? {

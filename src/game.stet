@@ -2,7 +2,7 @@
 import ./allowance { Allowance, FoldCount }
 import ./board { Board, Ink, keeps_connections }
 import ./distance { Contacts, streets_needed }
-import ./grid { Square, all_squares, side, square_count }
+import ./grid { Square, side, square_count }
 import ./route { find_route, is_route }
 import ./sheet { Edge, Fold }
 import ./town { Player, Town }

@@ -1,7 +1,7 @@
 import random
 import ./allowance { three_each }
-import ./helpers { fold, inland_town, move, played, random_game, square }
 import ./grid { all_squares, steps_between }
+import ./helpers { fold, inland_town, move, played, random_game, square }
 import ./messages
 import ./view
 

@@ -1,6 +1,6 @@
 import random
-import ./helpers { as_lines, history_of, random_game, square }
 import ./game { all_moves }
+import ./helpers { as_lines, history_of, random_game, square }
 
 const example = "town 1\nX human\nO medium\ndraw h3\nfold left 4\n"
 

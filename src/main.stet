@@ -4,9 +4,9 @@ import io
 import system
 import ./allowance { Allowance, three_each }
 import ./game_file { ChangedFile, GameFile, UnfitFile }
+import ./game_record { GameRecord }
 import ./history { History }
 import ./messages
-import ./game_record { GameRecord }
 import ./seat { Seat }
 import ./session { Session }
 

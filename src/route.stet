@@ -1,6 +1,6 @@
 // Finds the route that wins a game: one walk along a player's streets, past all three landmarks.
 import ./board { Board, keeps_connections }
-import ./grid { Square, all_squares, square_count }
+import ./grid { Square, square_count }
 import ./town { Player }
 import ./way { Trail, could_reach, has_way, leads }
 

@@ -1,6 +1,6 @@
 import random
+import ./grid { all_squares, square_name }
 import ./helpers { corner_board, fold, scribbled_board, with_streets }
-import ./grid { square_name }
 
 // The names of the squares along the route, with spaces between them.
 fn route_squares(board: Board, player: Player) -> Text? {

@@ -1,5 +1,5 @@
-import ./helpers { NarrowWidth, square }
 import ./grid { all_squares, square_name }
+import ./helpers { NarrowWidth, square }
 import ./paper { Paper }
 
 fn after_folds(folds: [(Edge, FlapWidth)]) -> Sheet {

@@ -2,7 +2,7 @@ import random
 import ./board { Ink }
 import ./helpers { NarrowWidth, corner_board, fold, seen_at, square }
 import ./paper { Paper, are_neighbors, letter_of, name_of }
-import ./sheet { Edge, Fold }
+import ./sheet { Edge }
 import ./town { Town }
 
 test "both sheets show streets, creases, piles and what's buried" {

@@ -4,9 +4,9 @@ import sim
 import server/scenarios { HostProcess, read_file, read_file_bytes, remove_file, write_file }
 import /src/command { move_text }
 import /src/game { all_moves }
+import /src/game_record { GameRecord }
 import /src/helpers { file_of }
 import /src/main { finished_file, kept, left_open, reply, run_typing, two_moves, with_program }
-import /src/game_record { GameRecord }
 
 const changed_error =
   "streets: g: Something else has changed this file, so it wasn't overwritten.\n"
