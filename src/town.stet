@@ -13,7 +13,8 @@ pub fn Player.rival(self) -> Player {
 
 pub type Landmarks = [Square; 3]
 
-// O's landmarks are X's turned half way around the map, so neither player has the easier job.
+// O's landmarks are X's turned half way around the map, so both start out needing as many streets.
+// It also lets O copy X's streets, which favors O in a game with no folds.
 pub data Town { x_landmarks: Landmarks }
 
 // A player's own landmarks are far enough apart that a fold is worth its turn.
