@@ -97,6 +97,8 @@ fn Session.ask(edit self, edit input: io.Reader, turn: Turn, prompt: Str) -> Out
     match turn.action(@record, parse_command(line.utf8_lossy())) {
       :say(text) => Console.print(text)
       :play(move) => {
+        // The game is still the one that `turn` was worked out from.
+        prove identical(@game(), (old self).game()) and @game().victory() is none
         @play(move) catch Refusal(reason) {
           Console.print(messages.refusal(reason))
           continue
