@@ -232,6 +232,14 @@ test "the computer answers a move, and always in the same way" with scenarios {
   })
 }
 
+test "the first game in README.md beats the easy computer" with scenarios {
+  typed = "fold top 3, c1, d7, h1, c2, f1, e1, d1, h2, fold right 2"
+  with_program(() => {
+    expect transcript(typed, "-o easy", 66)
+      .ends_with("\nX wins: [h3]-h2-h1~e1-d1~[d6]~d1-c1-c2-[b2]\n{game_over}")
+  })
+}
+
 test "two computers play to the end, and stop there" with scenarios {
   with_program(() => {
     expect transcript("back 0", "-x easy -o easy").lines().last()?.contains(" wins: [") == true
