@@ -36,6 +36,9 @@ pub type Action = say(Text) | play(Move) | undo_to(Size) | back_to(Size) | stop
 
 // `command` is none for a line that wasn't understood.
 pub fn Turn.action(self, record: GameRecord, command: Command?) -> Action {
+  // A taking back always has a move to take.
+  claim if result is :undo_to(number) | :back_to(number) { number < record.history.moves.size }
+
   understood = command else return :say(messages.not_understood)
   history = record.history
   game = record.game()
